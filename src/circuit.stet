@@ -1,0 +1,17 @@
+// A circuit as its designer listed it. Values are in volts, amps, ohms and watts.
+
+// A position in `Circuit.node_names`.
+pub type Node = Size
+
+pub const ground = 0
+
+// A voltage source holds its first pin above its second. A current source drives its current
+// through itself from its first pin to its second, as in SPICE.
+pub type Device = resistor(F64) | voltage_source(F64) | current_source(F64)
+
+pub data Part { name: Text, pins: List<Node>, device: Device } where pins.size == 2
+
+pub data Circuit { node_names: List<Text>, parts: List<Part> }
+  where node_names.size > ground and every part in parts {
+    every pin in part.pins { pin < node_names.size }
+  }

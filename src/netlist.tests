@@ -1,0 +1,40 @@
+fn complaint(text: Str) -> Text {
+  _ = parse(text) catch e {
+    return match e {
+      :no_parts => "no parts"
+      :bad_line(number, message) => "{number}: {message}"
+    }
+  }
+
+  "accepted"
+}
+
+test "resistors and sources are read, whatever their case, spacing and comments" {
+  read =
+    parse("* A divider\r\n\r\nV1 In 0 DC 12\r\n  r1\tin out 4.7k ; top\nI1 OUT Gnd 1m\n.op\n.END\n")
+  expect read.node_names == ["0", "In", "out"]
+  expect read.parts == [
+    Part { name: "V1", pins: [1, 0], device: :voltage_source(12.0) },
+    Part { name: "r1", pins: [1, 2], device: :resistor(4700.0) },
+    Part { name: "I1", pins: [2, 0], device: :current_source(0.001) },
+  ]
+}
+
+test "a line that isn't understood is refused by its number" {
+  expect complaint("* nothing\n") == "no parts"
+  expect complaint("\n\nR1 a") == "3: expected Rname NODE NODE OHMS"
+  expect complaint("R1 a b") == "1: expected Rname NODE NODE OHMS"
+  expect complaint("R1 a b 1 k") == "1: expected Rname NODE NODE OHMS"
+  expect complaint("V1 a b AC 1") == "1: expected Vname PLUS MINUS VOLTS"
+  expect complaint("R1 a b 0") == "1: a resistance has to be above zero, and 0 isn't"
+  expect complaint("R1 a b -1k") == "1: a resistance has to be above zero, and -1k isn't"
+  expect complaint("R1 a b 1M") == "1: 1M is ambiguous: write meg for mega, or m for milli"
+  expect complaint("V1 a b 5A") == "1: 5A isn't a number such as 4.7kV or 1e-3"
+  expect complaint("R1 a b 1\nr1 b 0 1") == "2: there's already a part called r1"
+  expect complaint("C1 a b 1u") == "1: C1: a capacitor passes no steady current, so leave it out"
+  expect complaint("L1 a b 1u").starts_with("1: L1: an inductor is a wire")
+  expect complaint("My amplifier").starts_with("1: My: a part's name begins with R")
+  expect complaint(".tran 1u 1m") == "1: .tran isn't a command that's supported"
+  expect complaint(".op R1 a b 1") == "1: nothing may follow .op on its line"
+  expect complaint("R1 a b 1\n.end\nR2 a b 1") == "3: only comments may follow .end"
+}
