@@ -1,7 +1,7 @@
 // A circuit as its designer listed it. Values are in volts, amps, ohms and watts.
 
 // A position in `Circuit.node_names`.
-pub type Node = Size
+pub type Node = Int
 
 pub const ground = 0
 
@@ -13,5 +13,9 @@ pub data Part { name: Text, pins: List<Node>, device: Device } where pins.size =
 
 pub data Circuit { node_names: List<Text>, parts: List<Part> }
   where node_names.size > ground and every part in parts {
-    every pin in part.pins { pin < node_names.size }
+    every pin in part.pins { 0 <= pin < node_names.size }
   }
+
+// Whether current can find its own way between the pins. A current source fixes its current
+// whatever the voltage, so it can't settle a node's voltage.
+pub fn Part.conducts(self) -> Bool { @device is not :current_source(_) }

@@ -1,0 +1,22 @@
+import ./netlist
+
+fn floating_names(text: Str) -> Text {
+  read = netlist.parse(text)
+  floating_nodes(read).map(node => read.node_names[node]).join(" ")
+}
+
+test "resistors and voltage sources lead to ground, in any order" {
+  expect floating_names("R2 c b 1k\nV1 b a 1\nR1 a 0 1k") == ""
+}
+
+test "an island is named in full" {
+  expect floating_names("R1 a 0 1k\nV1 x y 1\nR2 y z 1k") == "x y z"
+}
+
+test "a current source is no path to ground" {
+  expect floating_names("V1 a 0 1\nI1 a b 1m\nR1 b c 1k\nI2 c 0 1m") == "b c"
+}
+
+test "every node floats if nothing touches ground" {
+  expect floating_names("V1 a b 1\nR1 a b 1k\nR2 c c 1k") == "a b c"
+}
