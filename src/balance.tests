@@ -1,0 +1,37 @@
+import ./netlist
+
+// The right answer is 10 V at the top and 5 V in the middle, with 5 mA out of the source.
+const divider = "V1 top 0 10\nR1 top middle 1k\nR2 middle 0 1k"
+
+fn accepts(text: Str, voltages: [F64], source_current: F64) -> Bool {
+  read = netlist.parse(text)
+  var guess = Guess { ..Guess.all_zero(read), voltages: voltages.map(volts => Wide(volts)) }
+  guess.source_currents[0] = Wide(source_current)
+  accept(read, guess) is not none
+}
+
+test "the right answer is accepted" { expect accepts(divider, [0.0, 10.0, 5.0], -5e-3) }
+
+test "a node that's out of balance is rejected" {
+  expect not accepts(divider, [0.0, 10.0, 5.0000001], -5e-3)
+  expect not accepts(divider, [0.0, 10.0, 5.0], each(5e-3, 0.0, -5.0000001e-3))
+}
+
+test "balanced currents aren't enough if a source or ground has the wrong voltage" {
+  expect not accepts(divider, [0.0, 8.0, 4.0], -4e-3)
+  expect not accepts(divider, [1.0, 11.0, 6.0], -5e-3)
+}
+
+test "infinities and NaNs never balance" {
+  odd = each(F64.nan(), F64.infinity(), -F64.infinity())
+  expect not accepts(divider, [0.0, 10.0, odd], -5e-3)
+  expect not accepts(divider, [0.0, 10.0, 5.0], odd)
+  expect not accepts("R1 a 0 1e-300", [0.0, 1e300], 0.0)
+}
+
+test "the tolerance is 1 pA plus a billionth" {
+  expect accepts("R1 a 0 1", [0.0, 0.9e-12], 0.0)
+  expect not accepts("R1 a 0 1", [0.0, 1.1e-12], 0.0)
+  expect accepts("I1 0 a 1\nR1 a 0 1", [0.0, 1.0 + 0.9e-9], 0.0)
+  expect not accepts("I1 0 a 1\nR1 a 0 1", [0.0, 1.0 + 1.1e-9], 0.0)
+}
