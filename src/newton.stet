@@ -1,0 +1,104 @@
+// Newton's method on the current balance at every node (modified nodal analysis).
+
+import ./balance { Guess, OperatingPoint }
+import ./circuit { Circuit, Node, Part, ground }
+import ./linear
+import ./wide { Wide }
+
+const max_iterations = 100
+
+// The circuit's tangent at some voltages. Its unknowns are the change in each node's voltage, and
+// then the current in each voltage source.
+type Tangent {
+  system: linear.System,
+  voltages: [Wide],
+  // The position of each voltage source's part, in the order of their unknowns.
+  sources: List<Int> = [],
+}
+
+// Iterates from the given node voltages. Returns none if they don't settle into a balance.
+pub fn solve(circuit: Circuit, start: [Wide]) -> OperatingPoint? {
+  var voltages = copy start
+  for _ in 0..max_iterations {
+    guess = try Tangent(circuit, voltages).next_guess(circuit)
+    if has_settled(voltages, guess.voltages) and balance.accept(circuit, guess) is some(point) {
+      return point
+    }
+
+    voltages = guess.voltages
+  }
+
+  none
+}
+
+// Balance alone isn't enough: a node that's held only by leakage balances a volt from its answer.
+fn has_settled(before: [Wide], after: [Wide]) -> Bool {
+  for node, voltage in after {
+    step = voltage.minus(before[node]).float()
+    if step.abs() > 1e-9 + 1e-7 * voltage.float().abs() { return false }
+  }
+
+  true
+}
+
+fn Tangent.new(circuit: Circuit, voltages: [Wide]) -> Tangent {
+  source_count = circuit.parts.count(part => part.device is :voltage_source(_))
+  var tangent = Tangent { system: linear.System(voltages.size + source_count), voltages }
+
+  // Ground's balance follows from the others, so its equation says that it doesn't move.
+  tangent.system.add(ground, ground, Wide(1.0))
+  for at, part in circuit.parts { tangent.add_part(at, part) }
+  tangent
+}
+
+fn Tangent.next_guess(take self, circuit: Circuit) -> Guess? {
+  unknowns = try (take @system).solve()
+  var guess = Guess.all_zero(circuit)
+  for node, voltage in @voltages { guess.voltages[node] = voltage.plus(unknowns[node]) }
+  for rank, at in @sources { guess.source_currents[at] = unknowns[@voltages.size + rank] }
+  guess
+}
+
+// Two nodes, for a current from the first to the second, or the voltage of the first above it.
+type Pair = (Node, Node)
+
+fn Tangent.add_part(edit self, at: Int, part: Part) {
+  ends = (part.pins[0], part.pins[1])
+  match part.device {
+    :resistor(ohms) => {
+      @add_current(ends, @across(ends).float() / ohms)
+      @add_slope(ends, ends, 1.0 / ohms)
+    }
+    :voltage_source(volts) => @add_voltage_source(at, ends, volts)
+    :current_source(amps) => @add_current(ends, amps)
+  }
+}
+
+fn Tangent.across(self, pair: Pair) -> Wide { @voltages[pair.0].minus(@voltages[pair.1]) }
+
+fn Tangent.add_voltage_source(edit self, at: Int, ends: Pair, volts: F64) {
+  unknown = @voltages.size + @sources.size
+  @sources.push(at)
+  @add_entry(ends.0, unknown, 1.0)
+  @add_entry(ends.1, unknown, -1.0)
+  @add_entry(unknown, ends.0, 1.0)
+  @add_entry(unknown, ends.1, -1.0)
+  @system.add_to_right_side(unknown, Wide(volts).minus(@across(ends)))
+}
+
+fn Tangent.add_current(edit self, path: Pair, amps: F64) {
+  if path.0 != ground { @system.add_to_right_side(path.0, Wide(-amps)) }
+  if path.1 != ground { @system.add_to_right_side(path.1, Wide(amps)) }
+}
+
+// The current along `path` rises by `siemens` for each volt across `control`.
+fn Tangent.add_slope(edit self, path: Pair, control: Pair, siemens: F64) {
+  @add_entry(path.0, control.0, siemens)
+  @add_entry(path.0, control.1, -siemens)
+  @add_entry(path.1, control.0, -siemens)
+  @add_entry(path.1, control.1, siemens)
+}
+
+fn Tangent.add_entry(edit self, row: Int, column: Int, amount: F64) {
+  if row != ground and column != ground { @system.add(row, column, Wide(amount)) }
+}

@@ -1,0 +1,39 @@
+import ./netlist
+
+fn voltage_at(name: Str, text: Str) -> F64 {
+  read = netlist.parse(text)
+  node = read.node_names.find(name) else panic("no such node")
+  solve(read).voltages[node].float()
+}
+
+fn is_close(found: F64, expected: F64) -> Bool { (found - expected).abs() <= 1e-9 * expected.abs() }
+
+test "a divider divides" {
+  expect is_close(voltage_at("b", "V1 a 0 12\nR1 a b 2k\nR2 b 0 1k"), 4.0)
+}
+
+test "a current source drives its current into its second node" {
+  expect is_close(voltage_at("a", "I1 0 a 2m\nR1 a 0 1k"), 2.0)
+}
+
+test "a voltage source needn't touch ground" {
+  expect is_close(voltage_at("b", "V1 a b 9\nR1 a 0 2k\nR2 b 0 1k"), -3.0)
+}
+
+test "a picoamp balances in a microohm shunt at a kilovolt" {
+  expect is_close(
+    voltage_at("c", "V1 a 0 1k\nR1 a b 1000t\nR2 b c 1u\nR3 c a 1000t\nI1 c 0 1p"),
+    500.0,
+  )
+}
+
+test "both kinds of bad wiring are reported at once" {
+  expect solve(netlist.parse("V1 a 0 1\nV2 a 0 2\nI1 a b 1")) fails BadWiring {
+    floating: [2],
+    source_loop: some([0, 1]),
+  }
+}
+
+test "voltages that overflow are no answer" {
+  expect solve(netlist.parse("I1 0 a 1e200\nR1 a 0 1e200")) fails NoBalance {}
+}
