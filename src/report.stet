@@ -1,0 +1,65 @@
+// Words the results and the refusals.
+
+import unicode
+import ./balance { OperatingPoint }
+import ./circuit { Circuit, ground }
+import ./devices { Reading }
+import ./quantity
+import ./solver { BadWiring }
+
+pub fn results(circuit: Circuit, point: OperatingPoint) -> Text {
+  sections = [node_table(circuit, point), part_table(point.readings)]
+  sections.filter(section => not section.is_empty()).join("\n")
+}
+
+fn node_table(circuit: Circuit, point: OperatingPoint) -> Text {
+  var rows = List<List<Text>>()
+  for node, name in circuit.node_names {
+    if node != ground { rows.push([name, volts(point.voltages[node].float())]) }
+  }
+
+  titled_table(["Node", "Voltage"], rows)
+}
+
+fn part_table(readings: [Reading]) -> Text {
+  var rows = List<List<Text>>()
+  for reading in readings {
+    current = reading.pins[0].current
+    rows.push([
+      reading.part.name,
+      volts(reading.voltage(0, 1)),
+      amps(current),
+      watts(reading.power()),
+    ])
+  }
+
+  titled_table(["Part", "Voltage", "Current", "Power"], rows)
+}
+
+// The first column holds names. A table without rows is left out.
+fn titled_table(titles: List<Text>, rows: List<List<Text>>) -> Text {
+  if rows.is_empty() { return "" }
+  alignments = List.filled_by(titles.size, i => if i == 0 { unicode.Align.left } else { :right })
+  unicode.format_table([titles] + rows, alignments)
+}
+
+fn volts(value: F64) -> Text { quantity.format(value, :volts) }
+fn amps(value: F64) -> Text { quantity.format(value, :amps) }
+fn watts(value: F64) -> Text { quantity.format(value, :watts) }
+
+pub fn wiring_faults(circuit: Circuit, wiring: BadWiring) -> List<Text> {
+  var faults = List<Text>()
+  if wiring.floating.size > 0 {
+    noun = if wiring.floating.size == 1 { "node" } else { "nodes" }
+    names = wiring.floating.map(node => circuit.node_names[node]).join(", ")
+    faults.push("no conducting path to ground from {noun} {names}")
+  }
+
+  if wiring.source_loop is some(sources) {
+    faults.push("a loop of voltage sources: {sources.map(at => circuit.parts[at].name).join(", ")}")
+  }
+
+  faults
+}
+
+pub fn no_balance() -> Text { "no steady state was found" }
