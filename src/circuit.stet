@@ -5,9 +5,11 @@ pub type Node = Int
 
 pub const ground = 0
 
+pub data Diode { saturation_current: F64, emission: F64 }
+
 // A voltage source holds its first pin above its second. A current source drives its current
-// through itself from its first pin to its second, as in SPICE.
-pub type Device = resistor(F64) | voltage_source(F64) | current_source(F64)
+// through itself from its first pin to its second, as in SPICE. A diode's first pin is its anode.
+pub type Device = resistor(F64) | voltage_source(F64) | current_source(F64) | diode(Diode)
 
 pub data Part { name: Text, pins: List<Node>, device: Device } where pins.size == 2
 

@@ -1,7 +1,7 @@
 // Reads a netlist, which lists a part on each line in a small dialect of SPICE.
 
 import unicode
-import ./circuit { Circuit, Device, Node, Part, ground }
+import ./circuit { Circuit, Device, Diode, Node, Part, ground }
 import ./quantity { Unit }
 
 pub type BadNetlist = no_parts | bad_line(number: Int, message: Text)
@@ -16,7 +16,23 @@ table Kind       | letter: Str | pin_count: Size | form: Str {
   resistor       | "r"         | 2               | "Rname NODE NODE OHMS"
   voltage_source | "v"         | 2               | "Vname PLUS MINUS VOLTS"
   current_source | "i"         | 2               | "Iname FROM TO AMPS"
+  diode          | "d"         | 2               | "Dname ANODE CATHODE"
 }
+
+// What may follow a part as NAME=VALUE. Each has to be above zero.
+table Constant       | key: Str | unit: Unit {
+  saturation_current | "is"     | :amps
+  emission           | "n"      | :ratio
+}
+
+table takes(kind: Kind, constant: Constant) -> Bool {
+  :diode | :saturation_current or :emission => true
+  _      | _                                => false
+}
+
+type Constants = Map<Constant, F64>
+
+const default_saturation_current = 1e-14
 
 // What has been read so far. Names are compared in lower case, and keep their first spelling.
 type Draft {
@@ -41,7 +57,8 @@ pub fn parse(text: Str) -> Circuit {
 fn words_of(line: Str) -> List<Text> {
   if line.trim_start().starts_with("*") { return [] }
   (content, _) = line.cut(';')
-  content.words().map(word => "{word}")
+  spaced = content.replace("=", " = ")
+  spaced.words().map(word => "{word}")
 }
 
 fn Draft.read_line(edit self, words: [Text]) {
@@ -56,8 +73,9 @@ fn Draft.read_line(edit self, words: [Text]) {
   }
 }
 
-fn Draft.read_part(edit self, name: Str, words: [Text]) {
+fn Draft.read_part(edit self, name: Str, rest: [Text]) {
   kind = kind_of(name)
+  (words, assignments) = split_at_constants(rest)
   if not @part_names.add(unicode.lower(name)) {
     fail mistake("there's already a part called {name}")
   }
@@ -66,7 +84,35 @@ fn Draft.read_part(edit self, name: Str, words: [Text]) {
 
   var pins = List<Node>()
   for word in words[..kind.pin_count] { pins.push(@node_called(word)) }
-  @parts.push(Part { name, pins, device: read_device(kind, words[kind.pin_count..]) })
+  constants = read_constants(kind, assignments)
+  @parts.push(Part { name, pins, device: read_device(kind, words[kind.pin_count..], constants) })
+}
+
+// The constants begin at the word before the first "=".
+fn split_at_constants(words: [Text]) -> ([Text], [Text]) {
+  start = if words.find("=") is some(equals) { max(equals - 1, 0) } else { words.size }
+  (words[..start], words[start..])
+}
+
+fn read_constants(kind: Kind, words: [Text]) -> Constants {
+  var constants = Constants()
+  for assignment in words.chunks(3) {
+    [key, "=", value] = assignment else fail mistake("expected NAME=VALUE at {assignment[0]}")
+    constant = constant_called(key, kind)
+    if constants.has(constant) { fail mistake("{key} is given twice") }
+    constants[constant] = read_positive(value, constant.unit, key)
+  }
+
+  constants
+}
+
+fn constant_called(key: Str, kind: Kind) -> Constant {
+  for constant in Constant.all {
+    if takes(kind, constant) and key.equals_no_case_ascii(constant.key) { return constant }
+  }
+
+  known = Constant.all.filter(constant => takes(kind, constant)).map(constant => constant.key)
+  fail mistake("{key} isn't one of this part's constants ({known.join(", ")})")
 }
 
 fn kind_of(name: Str) -> Kind {
@@ -79,7 +125,7 @@ fn kind_of(name: Str) -> Kind {
     'c' => "{name}: a capacitor passes no steady current, so leave it out"
     'l' => "{name}: an inductor is a wire to steady current, so list it as a source of 0 V"
     '.' => "{name} isn't a command that's supported"
-    else => "{name}: a part's name begins with R, V or I, and a comment with *"
+    else => "{name}: a part's name begins with R, V, I or D, and a comment with *"
   })
 }
 
@@ -96,11 +142,16 @@ fn Draft.node_called(edit self, name: Str) -> Node {
 }
 
 // `words` are those after the pins.
-fn read_device(kind: Kind, words: [Text]) -> Device {
+fn read_device(kind: Kind, words: [Text], constants: Constants) -> Device {
   match kind {
     :resistor => :resistor(read_positive(value_word(kind, words), :ohms, "a resistance"))
     :voltage_source => :voltage_source(read_number(value_word(kind, words), :volts))
     :current_source => :current_source(read_number(value_word(kind, words), :amps))
+    :diode if words.size > 0 => fail wrong_form(kind)
+    :diode => :diode(Diode {
+      saturation_current: constants.get(:saturation_current) else default_saturation_current,
+      emission: constants.get(:emission) else 1.0,
+    })
   }
 }
 

@@ -38,3 +38,20 @@ test "a line that isn't understood is refused by its number" {
   expect complaint(".op R1 a b 1") == "1: nothing may follow .op on its line"
   expect complaint("R1 a b 1\n.end\nR2 a b 1") == "3: only comments may follow .end"
 }
+
+fn first_device(text: Str) -> Device { parse(text).parts[0].device }
+
+test "a diode's constants are optional" {
+  expect first_device("D1 a k") == :diode(Diode { saturation_current: 1e-14, emission: 1.0 })
+  expect first_device("D1 a k N = 1.8 is=2nA")
+    == :diode(Diode { saturation_current: 2e-9, emission: 1.8 })
+}
+
+test "a constant that's unknown, repeated or out of range is refused" {
+  expect complaint("D1 a k rs=1").starts_with("1: rs isn't one of this part's constants (is, n")
+  expect complaint("D1 a k n=1 N=2") == "1: N is given twice"
+  expect complaint("D1 a k is=0") == "1: is has to be above zero, and 0 isn't"
+  expect complaint("D1 a k is=") == "1: expected NAME=VALUE at is"
+  expect complaint("D1 a k n=1 extra") == "1: expected NAME=VALUE at extra"
+  expect complaint("D1 a n=1").starts_with("1: expected Dname ANODE CATHODE")
+}

@@ -2,6 +2,7 @@
 
 import ./balance { Guess, OperatingPoint }
 import ./circuit { Circuit, Node, Part, ground }
+import ./devices
 import ./linear
 import ./wide { Wide }
 
@@ -19,9 +20,13 @@ type Tangent {
 // Iterates from the given node voltages. Returns none if they don't settle into a balance.
 pub fn solve(circuit: Circuit, start: [Wide]) -> OperatingPoint? {
   var voltages = copy start
+  var biases = circuit.parts.map(part => devices.biases(part, start))
   for _ in 0..max_iterations {
-    guess = try Tangent(circuit, voltages).next_guess(circuit)
-    if has_settled(voltages, guess.voltages) and balance.accept(circuit, guess) is some(point) {
+    was_limited = follow_voltages(edit biases, circuit, voltages)
+    guess = try Tangent(circuit, voltages, biases).next_guess(circuit)
+    if not was_limited
+        and has_settled(voltages, guess.voltages)
+        and balance.accept(circuit, guess) is some(point) {
       return point
     }
 
@@ -29,6 +34,21 @@ pub fn solve(circuit: Circuit, start: [Wide]) -> OperatingPoint? {
   }
 
   none
+}
+
+// Moves each junction's bias toward what the node voltages give it. Returns true if any had to stop
+// short.
+fn follow_voltages(edit biases: [List<F64>], circuit: Circuit, voltages: [Wide]) -> Bool {
+  var was_limited = false
+  for at, part in circuit.parts {
+    proposed = devices.biases(part, voltages)
+    for i, junction in devices.junctions_of(part) {
+      biases[at][i] = junction.limit_step(biases[at][i], proposed[i])
+      if biases[at][i] != proposed[i] { was_limited = true }
+    }
+  }
+
+  was_limited
 }
 
 // Balance alone isn't enough: a node that's held only by leakage balances a volt from its answer.
@@ -41,13 +61,14 @@ fn has_settled(before: [Wide], after: [Wide]) -> Bool {
   true
 }
 
-fn Tangent.new(circuit: Circuit, voltages: [Wide]) -> Tangent {
+// `biases` says where to take the tangent of each junction of each part.
+fn Tangent.new(circuit: Circuit, voltages: [Wide], biases: [List<F64>]) -> Tangent {
   source_count = circuit.parts.count(part => part.device is :voltage_source(_))
   var tangent = Tangent { system: linear.System(voltages.size + source_count), voltages }
 
   // Ground's balance follows from the others, so its equation says that it doesn't move.
   tangent.system.add(ground, ground, Wide(1.0))
-  for at, part in circuit.parts { tangent.add_part(at, part) }
+  for at, part in circuit.parts { tangent.add_part(at, part, biases[at]) }
   tangent
 }
 
@@ -62,7 +83,7 @@ fn Tangent.next_guess(take self, circuit: Circuit) -> Guess? {
 // Two nodes, for a current from the first to the second, or the voltage of the first above it.
 type Pair = (Node, Node)
 
-fn Tangent.add_part(edit self, at: Int, part: Part) {
+fn Tangent.add_part(edit self, at: Int, part: Part, bias: [F64]) {
   ends = (part.pins[0], part.pins[1])
   match part.device {
     :resistor(ohms) => {
@@ -71,6 +92,22 @@ fn Tangent.add_part(edit self, at: Int, part: Part) {
     }
     :voltage_source(volts) => @add_voltage_source(at, ends, volts)
     :current_source(amps) => @add_current(ends, amps)
+    :diode(_) => @add_semiconductor(part, bias)
+  }
+}
+
+fn Tangent.add_semiconductor(edit self, part: Part, bias: [F64]) {
+  controls = devices.junctions_of(part)
+    .map(junction => (part.pins[junction.anode], part.pins[junction.cathode]))
+  for flow in devices.flows(part, bias) {
+    path = (part.pins[flow.from], part.pins[flow.to])
+    @add_current(path, flow.current)
+    for i, control in controls {
+      @add_slope(path, control, flow.slopes[i])
+
+      // If the bias was limited, the tangent runs on from there to the nodes' voltages.
+      @add_current(path, flow.slopes[i] * (@across(control).float() - bias[i]))
+    }
   }
 }
 

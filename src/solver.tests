@@ -37,3 +37,28 @@ test "both kinds of bad wiring are reported at once" {
 test "voltages that overflow are no answer" {
   expect solve(netlist.parse("I1 0 a 1e200\nR1 a 0 1e200")) fails NoBalance {}
 }
+
+// kT/q at 300.15 K, worked out by hand.
+const thermal = 0.025864925786328753
+
+test "a diode follows Shockley's equation" {
+  found = voltage_at("a", "I1 0 a 1m\nD1 a 0 is=1n n=2")
+  expect is_close(found, 2.0 * thermal * (1e-3 / 1e-9 + 1.0).ln())
+}
+
+test "a diode behind a resistor agrees with bisection" {
+  supply = each(0.1, 0.7, 5.0, 1e4)
+  ohms = each(0.01, 1e3, 1e9)
+  var low = 0.0, high = 2.0
+  for _ in 0..100 {
+    middle = (low + high) / 2.0
+    drawn = 1e-14 * ((middle / thermal).exp() - 1.0) + 1e-12 * middle
+    if drawn > (supply - middle) / ohms { high = middle } else { low = middle }
+  }
+
+  expect is_close(voltage_at("b", "V1 a 0 {supply}\nR1 a b {ohms}\nD1 b 0"), low)
+}
+
+test "two equal diodes that are off share the voltage" {
+  expect is_close(voltage_at("b", "V1 a 0 100\nD1 b a\nR1 b c 1m\nD2 0 c"), 50.0)
+}

@@ -1,0 +1,30 @@
+// The p-n junction, which diodes and transistors are made of.
+
+// kT/q at 27 °C, which is SPICE's nominal temperature.
+pub const thermal_voltage = 1.380649e-23 * 300.15 / 1.602176634e-19
+
+// Every junction leaks this many siemens, like SPICE's GMIN. Without it, nothing would fix the
+// voltage between two junctions that are both off.
+pub const leakage = 1e-12
+
+// `anode` and `cathode` are positions among a part's pins. The current grows e-fold for each
+// `scale` volts between them.
+pub data Junction { anode: Int, cathode: Int, saturation_current: F64, scale: F64 }
+
+// Shockley's equation.
+pub fn Junction.current(self, volts: F64) -> F64 { @saturation_current * (volts / @scale).expm1() }
+
+pub fn Junction.slope(self, volts: F64) -> F64 {
+  @saturation_current * (volts / @scale).exp() / @scale
+}
+
+// Where to take the next tangent, when the last was at `previous` and led to `proposed`. A tangent
+// badly overshoots an exponential, so a large rise is cut back to the voltage at which the junction
+// passes the current that the tangent predicted.
+pub fn Junction.limit_step(self, previous: F64, proposed: F64) -> F64 {
+  // The curve bends most sharply here, and below it the current is too small to do harm.
+  knee = @scale * (@scale / (2.0.sqrt() * @saturation_current)).ln()
+  start = max(previous, 0.0)
+  if proposed <= knee or proposed - start <= 2.0 * @scale { return proposed }
+  start + @scale * ((proposed - start) / @scale).log1p()
+}

@@ -1,0 +1,24 @@
+const silicon = Junction { anode: 0, cathode: 1, saturation_current: 1e-14, scale: thermal_voltage }
+
+test "a silicon junction passes a milliamp at 655 mV" {
+  expect (silicon.current(0.655118) - 1e-3).abs() < 1e-8
+  expect silicon.current(0.0) == 0.0
+  expect silicon.current(-100.0) == -1e-14
+}
+
+test "small steps and steps down are taken in full" {
+  expect silicon.limit_step(0.0, 0.6) == 0.6
+  expect silicon.limit_step(0.75, 0.78) == 0.78
+  expect silicon.limit_step(0.8, -50.0) == -50.0
+}
+
+test "a large rise stops where the junction passes the predicted current" {
+  predicted = silicon.current(0.6) + silicon.slope(0.6) * (12.0 - 0.6)
+  expect (silicon.current(silicon.limit_step(0.6, 12.0)) / predicted - 1.0).abs() < 1e-9
+}
+
+test "a rise is never reversed or enlarged" (millivolts: i16, rise: u32) {
+  previous = F64(millivolts) / 1e3
+  proposed = previous + F64(rise) / 1e3
+  expect previous <= silicon.limit_step(previous, proposed) <= proposed
+}
