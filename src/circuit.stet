@@ -7,11 +7,33 @@ pub const ground = 0
 
 pub data Diode { saturation_current: F64, emission: F64 }
 
+pub type Polarity = npn | pnp
+
+// An infinite Early voltage means that there's no Early effect.
+pub data Transistor {
+  polarity: Polarity,
+  saturation_current: F64,
+  forward_gain: F64,
+  reverse_gain: F64,
+  early_voltage: F64,
+}
+
+// The positions of a transistor's pins.
+pub const collector = 0
+pub const base = 1
+pub const emitter = 2
+
 // A voltage source holds its first pin above its second. A current source drives its current
 // through itself from its first pin to its second, as in SPICE. A diode's first pin is its anode.
-pub type Device = resistor(F64) | voltage_source(F64) | current_source(F64) | diode(Diode)
+pub type Device =
+  | resistor(F64)
+  | voltage_source(F64)
+  | current_source(F64)
+  | diode(Diode)
+  | transistor(Transistor)
 
-pub data Part { name: Text, pins: List<Node>, device: Device } where pins.size == 2
+pub data Part { name: Text, pins: List<Node>, device: Device }
+  where pins.size == if device is :transistor(_) { 3 } else { 2 }
 
 pub data Circuit { node_names: List<Text>, parts: List<Part> }
   where node_names.size > ground and every part in parts {

@@ -1,6 +1,6 @@
 // The currents that each part passes at given voltages.
 
-import ./circuit { Node, Part }
+import ./circuit { Node, Part, Transistor, base, collector, emitter }
 import ./junctions { Junction, leakage, thermal_voltage }
 import ./wide { Wide }
 
@@ -12,12 +12,11 @@ pub data Reading { part: Part, pins: List<Pin> } where pins.size == part.pins.si
 
 // `source_current` matters only for a voltage source, whose current its voltage doesn't fix.
 pub fn measure(part: Part, voltages: [Wide], source_current: F64) -> Reading {
-  across = voltages[part.pins[0]].minus(voltages[part.pins[1]]).float()
   currents = match part.device {
-    :resistor(ohms) => in_and_out(across / ohms)
+    :resistor(ohms) => in_and_out(between(part, 0, 1, voltages) / ohms)
     :voltage_source(_) => in_and_out(source_current)
     :current_source(amps) => in_and_out(amps)
-    :diode(_) => semiconductor_currents(part, voltages)
+    :diode(_) | :transistor(_) => semiconductor_currents(part, voltages)
   }
 
   pins = List.filled_by(part.pins.size, i => Pin {
@@ -52,15 +51,42 @@ pub fn junctions_of(part: Part) -> List<Junction> {
         scale: diode.emission * thermal_voltage,
       },
     ]
+    :transistor(transistor) => [
+      base_junction(transistor, emitter),
+      base_junction(transistor, collector),
+    ]
+  }
+}
+
+// The positions of a transistor's junctions in `junctions_of`.
+pub const emitter_junction = 0
+pub const collector_junction = 1
+
+fn base_junction(transistor: Transistor, other_pin: Int) -> Junction {
+  (anode, cathode) = oriented(transistor, base, other_pin)
+  Junction {
+    anode,
+    cathode,
+    saturation_current: transistor.saturation_current,
+    scale: thermal_voltage,
+  }
+}
+
+// A PNP transistor is an NPN one with every voltage and current turned around.
+fn oriented(transistor: Transistor, first: Int, second: Int) -> (Int, Int) {
+  match transistor.polarity {
+    :npn => (first, second)
+    :pnp => (second, first)
   }
 }
 
 // The forward voltage on each of the part's junctions.
 pub fn biases(part: Part, voltages: [Wide]) -> List<F64> {
-  junctions_of(part).map(
-    junction => voltages[part.pins[junction.anode]].minus(voltages[part.pins[junction.cathode]])
-      .float()
-  )
+  junctions_of(part).map(junction => between(part, junction.anode, junction.cathode, voltages))
+}
+
+fn between(part: Part, pin: Int, reference: Int, voltages: [Wide]) -> F64 {
+  voltages[part.pins[pin]].minus(voltages[part.pins[reference]]).float()
 }
 
 // A current between two of a part's pins, with its derivative by each junction's bias.
@@ -68,18 +94,39 @@ pub data Flow { from: Int, to: Int, current: F64, slopes: List<F64> }
 
 // The currents that the part's junctions control, when they have these biases.
 pub fn flows(part: Part, bias: [F64]) -> List<Flow> {
+  all = junctions_of(part)
   match part.device {
     :resistor(_) | :voltage_source(_) | :current_source(_) => []
-    :diode(_) => [flow_across(junctions_of(part), bias, 0)]
+    :diode(_) => [flow_across(all, bias, 0, gain: 1.0)]
+    :transistor(transistor) => [
+      flow_across(all, bias, emitter_junction, transistor.forward_gain),
+      flow_across(all, bias, collector_junction, transistor.reverse_gain),
+      transport(transistor, all, bias),
+    ]
   }
 }
 
-fn flow_across(all: [Junction], bias: [F64], which: Int) -> Flow {
+// Only one part in `gain` of what a transistor's junction injects flows through the base.
+fn flow_across(all: [Junction], bias: [F64], which: Int, gain: F64) -> Flow {
   junction = all[which]
   var slopes = List.filled(all.size, 0.0)
-  slopes[which] = junction.slope(bias[which]) + leakage
-  current = junction.current(bias[which]) + leakage * bias[which]
+  slopes[which] = junction.slope(bias[which]) / gain + leakage
+  current = junction.current(bias[which]) / gain + leakage * bias[which]
   Flow { from: junction.anode, to: junction.cathode, current, slopes }
+}
+
+// The current between collector and emitter, by the Ebers-Moll transport model with Early's effect.
+fn transport(transistor: Transistor, all: [Junction], bias: [F64]) -> Flow {
+  (forward, forward_bias) = (all[emitter_junction], bias[emitter_junction])
+  (backward, backward_bias) = (all[collector_junction], bias[collector_junction])
+  net = forward.current(forward_bias) - backward.current(backward_bias)
+  early = 1.0 - backward_bias / transistor.early_voltage
+  (from, to) = oriented(transistor, collector, emitter)
+  slopes: List<F64> = [
+    forward.slope(forward_bias) * early,
+    -backward.slope(backward_bias) * early - net / transistor.early_voltage,
+  ]
+  Flow { from, to, current: net * early, slopes }
 }
 
 // How far one pin is above another.

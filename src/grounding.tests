@@ -20,3 +20,7 @@ test "a current source is no path to ground" {
 test "every node floats if nothing touches ground" {
   expect floating_names("V1 a b 1\nR1 a b 1k\nR2 c c 1k") == "a b c"
 }
+
+test "junctions lead to ground, whichever way they point" {
+  expect floating_names("D1 0 a\nD2 b a\nQ1 b c d npn\nQ2 x y z pnp") == "x y z"
+}

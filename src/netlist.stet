@@ -1,7 +1,7 @@
 // Reads a netlist, which lists a part on each line in a small dialect of SPICE.
 
 import unicode
-import ./circuit { Circuit, Device, Diode, Node, Part, ground }
+import ./circuit { Circuit, Device, Diode, Node, Part, Polarity, Transistor, ground }
 import ./quantity { Unit }
 
 pub type BadNetlist = no_parts | bad_line(number: Int, message: Text)
@@ -17,17 +17,22 @@ table Kind       | letter: Str | pin_count: Size | form: Str {
   voltage_source | "v"         | 2               | "Vname PLUS MINUS VOLTS"
   current_source | "i"         | 2               | "Iname FROM TO AMPS"
   diode          | "d"         | 2               | "Dname ANODE CATHODE"
+  transistor     | "q"         | 3               | "Qname COLLECTOR BASE EMITTER npn|pnp"
 }
 
 // What may follow a part as NAME=VALUE. Each has to be above zero.
 table Constant       | key: Str | unit: Unit {
   saturation_current | "is"     | :amps
   emission           | "n"      | :ratio
+  forward_gain       | "bf"     | :ratio
+  reverse_gain       | "br"     | :ratio
+  early_voltage      | "vaf"    | :volts
 }
 
 table takes(kind: Kind, constant: Constant) -> Bool {
-  :diode | :saturation_current or :emission => true
-  _      | _                                => false
+  :diode      | :saturation_current or :emission => true
+  :transistor | :saturation_current or :forward_gain or :reverse_gain or :early_voltage => true
+  _           | _                                => false
 }
 
 type Constants = Map<Constant, F64>
@@ -125,7 +130,7 @@ fn kind_of(name: Str) -> Kind {
     'c' => "{name}: a capacitor passes no steady current, so leave it out"
     'l' => "{name}: an inductor is a wire to steady current, so list it as a source of 0 V"
     '.' => "{name} isn't a command that's supported"
-    else => "{name}: a part's name begins with R, V, I or D, and a comment with *"
+    else => "{name}: a part's name begins with R, V, I, D or Q, and a comment with *"
   })
 }
 
@@ -152,13 +157,22 @@ fn read_device(kind: Kind, words: [Text], constants: Constants) -> Device {
       saturation_current: constants.get(:saturation_current) else default_saturation_current,
       emission: constants.get(:emission) else 1.0,
     })
+    :transistor => :transistor(Transistor {
+      polarity: Polarity.from_name(value_word(kind, words).lower_ascii())
+        else fail wrong_form(kind),
+      saturation_current: constants.get(:saturation_current) else default_saturation_current,
+      forward_gain: constants.get(:forward_gain) else 100.0,
+      reverse_gain: constants.get(:reverse_gain) else 1.0,
+      early_voltage: constants.get(:early_voltage) else F64.infinity(),
+    })
   }
 }
 
 fn value_word(kind: Kind, words: [Text]) -> Text {
   match words {
     [value] => value
-    [label, value] if kind != :resistor and label.equals_no_case_ascii("dc") => value
+    [label, value]
+      if kind is :voltage_source | :current_source and label.equals_no_case_ascii("dc") => value
     else => fail wrong_form(kind)
   }
 }

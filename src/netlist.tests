@@ -55,3 +55,17 @@ test "a constant that's unknown, repeated or out of range is refused" {
   expect complaint("D1 a k n=1 extra") == "1: expected NAME=VALUE at extra"
   expect complaint("D1 a n=1").starts_with("1: expected Dname ANODE CATHODE")
 }
+
+test "a transistor has a polarity, and constants of its own" {
+  expect first_device("Q1 c b e PNP bf=250 vaf=80V") == :transistor(Transistor {
+    polarity: :pnp,
+    saturation_current: 1e-14,
+    forward_gain: 250.0,
+    reverse_gain: 1.0,
+    early_voltage: 80.0,
+  })
+
+  expect complaint("Q1 c b e").starts_with("1: expected Qname COLLECTOR BASE EMITTER")
+  expect complaint("Q1 c b e npn n=2")
+    .starts_with("1: n isn't one of this part's constants (is, bf")
+}

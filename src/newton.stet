@@ -92,7 +92,7 @@ fn Tangent.add_part(edit self, at: Int, part: Part, bias: [F64]) {
     }
     :voltage_source(volts) => @add_voltage_source(at, ends, volts)
     :current_source(amps) => @add_current(ends, amps)
-    :diode(_) => @add_semiconductor(part, bias)
+    :diode(_) | :transistor(_) => @add_semiconductor(part, bias)
   }
 }
 

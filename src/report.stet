@@ -2,13 +2,17 @@
 
 import unicode
 import ./balance { OperatingPoint }
-import ./circuit { Circuit, ground }
+import ./circuit { Circuit, base, collector, emitter, ground }
 import ./devices { Reading }
 import ./quantity
 import ./solver { BadWiring }
 
 pub fn results(circuit: Circuit, point: OperatingPoint) -> Text {
-  sections = [node_table(circuit, point), part_table(point.readings)]
+  sections = [
+    node_table(circuit, point),
+    part_table(point.readings),
+    transistor_table(point.readings),
+  ]
   sections.filter(section => not section.is_empty()).join("\n")
 }
 
@@ -24,6 +28,7 @@ fn node_table(circuit: Circuit, point: OperatingPoint) -> Text {
 fn part_table(readings: [Reading]) -> Text {
   var rows = List<List<Text>>()
   for reading in readings {
+    if reading.part.device is :transistor(_) { continue }
     current = reading.pins[0].current
     rows.push([
       reading.part.name,
@@ -34,6 +39,24 @@ fn part_table(readings: [Reading]) -> Text {
   }
 
   titled_table(["Part", "Voltage", "Current", "Power"], rows)
+}
+
+fn transistor_table(readings: [Reading]) -> Text {
+  var rows = List<List<Text>>()
+  for reading in readings {
+    if reading.part.device is not :transistor(_) { continue }
+    rows.push([
+      reading.part.name,
+      volts(reading.voltage(base, emitter)),
+      volts(reading.voltage(collector, emitter)),
+      amps(reading.pins[base].current),
+      amps(reading.pins[collector].current),
+      amps(reading.pins[emitter].current),
+      watts(reading.power()),
+    ])
+  }
+
+  titled_table(["Transistor", "Vbe", "Vce", "Ib", "Ic", "Ie", "Power"], rows)
 }
 
 // The first column holds names. A table without rows is left out.

@@ -62,3 +62,24 @@ test "a diode behind a resistor agrees with bisection" {
 test "two equal diodes that are off share the voltage" {
   expect is_close(voltage_at("b", "V1 a 0 100\nD1 b a\nR1 b c 1m\nD2 0 c"), 50.0)
 }
+
+test "a transistor multiplies its base current by its gain" {
+  npn = "V1 top 0 10\nI1 0 b 10u\nR1 top c 1k\nQ1 c b 0 npn bf=200"
+  pnp = "V1 top 0 -10\nI1 b 0 10u\nR1 top c 1k\nQ1 c b 0 pnp bf=200"
+  expect (voltage_at("c", npn) - 8.0).abs() < 1e-5
+  expect is_close(voltage_at("c", pnp), -voltage_at("c", npn))
+}
+
+test "the Early effect raises the collector's current with its voltage" {
+  stage = "V1 top 0 51\nVb b 0 0.6\nR1 top c 1k\nQ1 c b 0 npn vaf=50"
+
+  // (51 - v) / 1k = injected * (1 + (v - 0.6) / 50), apart from the leakage.
+  injected = 1e-14 * (0.6 / thermal).exp()
+  expected = (51.0 - 1e3 * injected * (1.0 - 0.6 / 50.0)) / (1.0 + 1e3 * injected / 50.0)
+  expect (voltage_at("c", stage) - expected).abs() < 1e-6
+}
+
+test "an open collector rests at the saturation voltage that the reverse gain sets" {
+  found = voltage_at("c", "I1 0 b 1m\nQ1 c b 0 npn br=4")
+  expect (found - thermal * (1.0 + 1.0 / 4.0).ln()).abs() < 1e-9
+}
