@@ -134,6 +134,12 @@ pub fn Reading.voltage(self, pin: Int, reference: Int) -> F64 {
   @pins[pin].voltage.minus(@pins[reference].voltage).float()
 }
 
+// What one of the part's junctions injects, which is negative if it's reverse-biased.
+pub fn Reading.injection(self, which: Int) -> F64 {
+  junction = junctions_of(@part)[which]
+  junction.current(@voltage(junction.anode, junction.cathode))
+}
+
 // The power that the part takes in, which is negative if it supplies power.
 pub fn Reading.power(self) -> F64 {
   last = @pins.size - 1

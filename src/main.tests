@@ -68,3 +68,36 @@ test "output that's lost isn't a success" with scenarios {
     expect process.wait_for_exit(1m) == 2
   })
 }
+
+const amplifier = """
+  VCC vcc 0 12
+  R1 vcc b 47k
+  R2 b 0 10k
+  RC vcc c 4.7k
+  RE e 0 1k
+  Q1 c b e npn bf=200 vaf=100
+  """
+
+test "an amplifier's bias is reported" with scenarios {
+  stdout = """
+    Node    Voltage
+    vcc   12.0000 V
+    b     2.05023 V
+    c     5.50944 V
+    e     1.38764 V
+
+    Part    Voltage      Current        Power
+    VCC   12.0000 V  -1.59267 mA  -19.1120 mW
+    R1    9.94977 V   211.697 uA   2.10634 mW
+    R2    2.05023 V   205.023 uA   420.345 uW
+    RC    6.49056 V   1.38097 mA   8.96328 mW
+    RE    1.38764 V   1.38764 mA   1.92556 mW
+
+    Transistor  Region         Vbe        Vce          Ib          Ic           Ie       Power
+    Q1          active  662.587 mV  4.12179 V  6.67398 uA  1.38097 mA  -1.38764 mA  5.69650 mW
+
+    """
+  with_tool(() => {
+    expect run_command("", input: amplifier) == CommandResult { stdout }
+  })
+}

@@ -5,6 +5,7 @@ import ./balance { OperatingPoint }
 import ./circuit { Circuit, base, collector, emitter, ground }
 import ./devices { Reading }
 import ./quantity
+import ./regions
 import ./solver { BadWiring }
 
 pub fn results(circuit: Circuit, point: OperatingPoint) -> Text {
@@ -44,9 +45,10 @@ fn part_table(readings: [Reading]) -> Text {
 fn transistor_table(readings: [Reading]) -> Text {
   var rows = List<List<Text>>()
   for reading in readings {
-    if reading.part.device is not :transistor(_) { continue }
+    region = regions.region_of(reading) else continue
     rows.push([
       reading.part.name,
+      region.label,
       volts(reading.voltage(base, emitter)),
       volts(reading.voltage(collector, emitter)),
       amps(reading.pins[base].current),
@@ -56,7 +58,7 @@ fn transistor_table(readings: [Reading]) -> Text {
     ])
   }
 
-  titled_table(["Transistor", "Vbe", "Vce", "Ib", "Ic", "Ie", "Power"], rows)
+  titled_table(["Transistor", "Region", "Vbe", "Vce", "Ib", "Ic", "Ie", "Power"], rows)
 }
 
 // The first column holds names. A table without rows is left out.
