@@ -43,3 +43,17 @@ pub data Circuit { node_names: List<Text>, parts: List<Part> }
 // Whether current can find its own way between the pins. A current source fixes its current
 // whatever the voltage, so it can't settle a node's voltage.
 pub fn Part.conducts(self) -> Bool { @device is not :current_source(_) }
+
+// The same circuit with every source turned down to this fraction of its value.
+pub fn Circuit.with_supplies_at(self, fraction: F64) -> Circuit {
+  parts = @parts.map(part => Part {
+    ..part,
+    device: match part.device {
+      :voltage_source(volts) => :voltage_source(volts * fraction)
+      :current_source(amps) => :current_source(amps * fraction)
+      :resistor(_) | :diode(_) | :transistor(_) => part.device
+    },
+  })
+
+  Circuit { node_names: @node_names, parts }
+}

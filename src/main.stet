@@ -39,14 +39,14 @@ fn read_circuit(file: cli.FileOrDash?) -> Circuit {
 
 fn run(options: Options) -> Exit {
   listed = read_circuit(options.file)
-  point = solver.solve(listed) catch e {
+  solution = solver.solve(listed) catch e {
     fail match e {
       BadWiring(wiring) => Stop { exit: :refused, messages: report.wiring_faults(listed, wiring) }
-      NoBalance(_) => stop(:no_balance, report.no_balance())
+      NoBalance(failure) => stop(:no_balance, report.no_balance(failure))
     }
   }
 
-  io.write_stdout(report.results(listed, point)) catch e {
+  io.write_stdout(report.results(listed, solution)) catch e {
     fail stop(:io_failed, "the output is incomplete: {e.text()}")
   }
 

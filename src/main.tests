@@ -23,6 +23,8 @@ test "a divider is reported, from a file or from standard input" with scenarios 
     R1    8.00000 V   4.00000 mA   32.0000 mW
     R2    4.00000 V   4.00000 mA   16.0000 mW
 
+    Solved directly.
+
     """
   with_tool(() => {
     expect run_command("divider.cir") == CommandResult { stdout }
@@ -56,8 +58,10 @@ test "a netlist that can't be read is refused" with scenarios {
 
 test "no voltage is printed without a balance" with scenarios {
   with_tool(() => {
-    expect run_command("", input: "I1 0 a 1e200\nR1 a 0 1e200")
-      == CommandResult { exit_code: 3, stderr: "bias: no steady state was found\n" }
+    expect run_command("", input: "I1 0 a 1e200\nR1 a 0 1e200") == CommandResult {
+      exit_code: 3,
+      stderr: "bias: no steady state was found: ramping the supplies stopped at 0.0%\n",
+    }
   })
 }
 
@@ -95,6 +99,8 @@ test "an amplifier's bias is reported" with scenarios {
 
     Transistor  Region         Vbe        Vce          Ib          Ic           Ie       Power
     Q1          active  662.587 mV  4.12179 V  6.67398 uA  1.38097 mA  -1.38764 mA  5.69650 mW
+
+    Solved directly.
 
     """
   with_tool(() => {

@@ -6,13 +6,15 @@ import ./circuit { Circuit, base, collector, emitter, ground }
 import ./devices { Reading }
 import ./quantity
 import ./regions
-import ./solver { BadWiring }
+import ./solver { BadWiring, Method, NoBalance, Solution }
 
-pub fn results(circuit: Circuit, point: OperatingPoint) -> Text {
+pub fn results(circuit: Circuit, solution: Solution) -> Text {
+  point = solution.point
   sections = [
     node_table(circuit, point),
     part_table(point.readings),
     transistor_table(point.readings),
+    method_line(solution.method),
   ]
   sections.filter(section => not section.is_empty()).join("\n")
 }
@@ -61,6 +63,13 @@ fn transistor_table(readings: [Reading]) -> Text {
   titled_table(["Transistor", "Region", "Vbe", "Vce", "Ib", "Ic", "Ie", "Power"], rows)
 }
 
+fn method_line(method: Method) -> Text {
+  match method {
+    :direct => "Solved directly.\n"
+    :ramped(steps) => "Solved by ramping the supplies in {steps} steps.\n"
+  }
+}
+
 // The first column holds names. A table without rows is left out.
 fn titled_table(titles: List<Text>, rows: List<List<Text>>) -> Text {
   if rows.is_empty() { return "" }
@@ -87,4 +96,7 @@ pub fn wiring_faults(circuit: Circuit, wiring: BadWiring) -> List<Text> {
   faults
 }
 
-pub fn no_balance() -> Text { "no steady state was found" }
+pub fn no_balance(failure: NoBalance) -> Text {
+  percent = ((failure.reached * 1e3).floor() / 10.0).to_fixed(1)
+  "no steady state was found: ramping the supplies stopped at {percent}%"
+}

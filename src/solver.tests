@@ -3,7 +3,7 @@ import ./netlist
 fn voltage_at(name: Str, text: Str) -> F64 {
   read = netlist.parse(text)
   node = read.node_names.find(name) else panic("no such node")
-  solve(read).voltages[node].float()
+  solve(read).point.voltages[node].float()
 }
 
 fn is_close(found: F64, expected: F64) -> Bool { (found - expected).abs() <= 1e-9 * expected.abs() }
@@ -35,7 +35,7 @@ test "both kinds of bad wiring are reported at once" {
 }
 
 test "voltages that overflow are no answer" {
-  expect solve(netlist.parse("I1 0 a 1e200\nR1 a 0 1e200")) fails NoBalance {}
+  expect solve(netlist.parse("I1 0 a 1e200\nR1 a 0 1e200")) fails NoBalance { .. }
 }
 
 // kT/q at 300.15 K, worked out by hand.
@@ -82,4 +82,35 @@ test "the Early effect raises the collector's current with its voltage" {
 test "an open collector rests at the saturation voltage that the reverse gain sets" {
   found = voltage_at("c", "I1 0 b 1m\nQ1 c b 0 npn br=4")
   expect (found - thermal * (1.0 + 1.0 / 4.0).ln()).abs() < 1e-9
+}
+
+test "the supplies are ramped when a direct solution fails" {
+  // Two transistors that feed each other's bases send Newton's method around in circles.
+  latch = netlist.parse("""
+    V1 top 0 12
+    V2 bottom 0 -5
+    R1 top a 18.1k
+    D1 a b
+    R2 b c 45.4k
+    R3 b b1 15.5
+    R4 c b2 6.09k
+    Q1 c b1 top pnp bf=50 vaf=60
+    Q2 a b2 bottom npn bf=50 vaf=60
+    """)
+  expect newton.solve(latch, Guess.all_zero(latch).voltages) is none
+
+  solution = solve(latch)
+  expect solution.method is :ramped(_)
+  expect is_close(solution.point.voltages[1].float(), 12.0)
+  expect is_close(solution.point.voltages[2].float(), -5.0)
+}
+
+test "a ramp that stops short is no answer" {
+  // This diode's current overflows a float at about 18 V.
+  _ = solve(netlist.parse("V1 a 0 100\nD1 a 0")) catch NoBalance(failure) {
+    expect 0.17 < failure.reached < 0.19
+    return
+  }
+
+  expect false
 }
