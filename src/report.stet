@@ -67,6 +67,7 @@ fn method_line(method: Method) -> Text {
   match method {
     :direct => "Solved directly.\n"
     :ramped(steps) => "Solved by ramping the supplies in {steps} steps.\n"
+    :settled => "Solved by ramping the supplies, and then letting the circuit settle.\n"
   }
 }
 

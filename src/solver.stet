@@ -1,10 +1,11 @@
 // Finds a circuit's operating point, or says why it can't.
 
 import ./balance { Guess, OperatingPoint }
-import ./circuit { Circuit, Node }
+import ./circuit { Circuit, Node, Part, ground }
 import ./grounding
 import ./newton
 import ./source_loops
+import ./wide { Wide }
 
 // The wiring leaves the circuit without a single answer. `source_loop` has positions of parts.
 pub data BadWiring { floating: List<Node>, source_loop: List<Int>? }
@@ -12,14 +13,16 @@ pub data BadWiring { floating: List<Node>, source_loop: List<Int>? }
 // `reached` is the highest fraction of the supplies at which the circuit did balance.
 pub data NoBalance { reached: F64 }
 
-pub type Method = direct | ramped(steps: Int)
+pub type Method = direct | ramped(steps: Int) | settled
 
 pub data Solution { point: OperatingPoint, method: Method }
 
 // The ramp's strides, as fractions of the supplies.
 const first_stride = 0.1
 const smallest_stride = 1e-6
-const max_ramp_attempts = 500
+
+// Neither the ramp nor the settling after it tries more steps than this.
+const max_attempts = 500
 
 pub fn solve(circuit: Circuit) -> Solution {
   floating = grounding.floating_nodes(circuit)
@@ -35,7 +38,7 @@ pub fn solve(circuit: Circuit) -> Solution {
 fn ramp(circuit: Circuit) -> Solution {
   var voltages = Guess.all_zero(circuit).voltages
   var reached = 0.0, stride = first_stride, steps = 0
-  for _ in 0..max_ramp_attempts {
+  for _ in 0..max_attempts {
     target = min(reached + stride, 1.0)
     if newton.solve(circuit.with_supplies_at(target), voltages) is some(point) {
       steps += 1
@@ -49,5 +52,42 @@ fn ramp(circuit: Circuit) -> Solution {
     }
   }
 
-  fail NoBalance { reached }
+  point = settle(circuit, voltages) else fail NoBalance { reached }
+  Solution { point, method: :settled }
+}
+
+// A ramp stalls where positive feedback snaps the circuit into another state, as in a latch. This
+// follows the snap through time, as if each node had a capacitor to ground. Over one time step,
+// that acts as a resistor to the node's previous voltage, and a longer step as a larger one.
+fn settle(circuit: Circuit, start: [Wide]) -> OperatingPoint? {
+  var voltages = copy start, ohms = 1.0
+  for _ in 0..max_attempts {
+    if newton.solve(tethered(circuit, voltages, ohms), voltages) is some(point) {
+      voltages = point.voltages
+      ohms *= 2.0
+    } else {
+      ohms /= 8.0
+    }
+
+    // By now the tethers conduct far less than a junction leaks, and can come off.
+    if ohms > 1e15 { return newton.solve(circuit, voltages) }
+    if ohms < 1e-9 { break }
+  }
+
+  none
+}
+
+fn tethered(circuit: Circuit, voltages: [Wide], ohms: F64) -> Circuit {
+  var parts = circuit.parts
+  for node, voltage in voltages {
+    if node == ground { continue }
+    parts.push(Part { name: "tether", pins: [node, ground], device: :resistor(ohms) })
+    parts.push(Part {
+      name: "tether",
+      pins: [ground, node],
+      device: :current_source(voltage.float() / ohms),
+    })
+  }
+
+  Circuit { node_names: circuit.node_names, parts }
 }

@@ -1,4 +1,5 @@
 import ./netlist
+import ./regions
 
 fn voltage_at(name: Str, text: Str) -> F64 {
   read = netlist.parse(text)
@@ -113,4 +114,21 @@ test "a ramp that stops short is no answer" {
   }
 
   expect false
+}
+
+test "a latch that snaps on partway up the ramp is followed to its new state" {
+  latch = netlist.parse("""
+    V1 top 0 5
+    R1 b cathode 559k
+    R2 a cathode 2.45k
+    R3 cathode 0 96.2
+    R4 b b1 63.5
+    R5 a b2 15.7k
+    Q1 a b1 top pnp bf=50 vaf=60
+    Q2 b b2 cathode npn bf=300
+    """)
+  solution = solve(latch)
+  expect solution.method is :settled
+  expect solution.point.readings.size == latch.parts.size
+  expect solution.point.readings.filter_map(regions.region_of) == [:saturation, :saturation]
 }
