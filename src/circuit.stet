@@ -32,7 +32,8 @@ pub type Device =
   | diode(Diode)
   | transistor(Transistor)
 
-pub data Part { name: Text, pins: List<Node>, device: Device }
+// `rating` is the most power that the part may dissipate.
+pub data Part { name: Text, pins: List<Node>, device: Device, rating: F64? = none }
   where pins.size == if device is :transistor(_) { 3 } else { 2 }
 
 pub data Circuit { node_names: List<Text>, parts: List<Part> }

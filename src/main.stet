@@ -6,6 +6,7 @@ import cli
 import io
 import ./circuit { Circuit }
 import ./netlist
+import ./ratings
 import ./report
 import ./solver { BadWiring, NoBalance }
 
@@ -20,6 +21,7 @@ table Exit   | code: u8 {
   refused    | 1
   io_failed  | 2
   no_balance | 3
+  overloaded | 4
 }
 
 type Stop { exit: Exit, messages: List<Text> }
@@ -50,7 +52,7 @@ fn run(options: Options) -> Exit {
     fail stop(:io_failed, "the output is incomplete: {e.text()}")
   }
 
-  :solved
+  if ratings.overloads(solution.point.readings).is_empty() { :solved } else { :overloaded }
 }
 
 fn main() -> u8 {

@@ -107,3 +107,25 @@ test "an amplifier's bias is reported" with scenarios {
     expect run_command("", input: amplifier) == CommandResult { stdout }
   })
 }
+
+test "a part that's over its rating is listed after the results" with scenarios {
+  stdout = """
+    Node    Voltage
+    a     10.0000 V
+
+    Part    Voltage      Current       Power
+    V1    10.0000 V  -110.000 mA  -1.10000 W
+    R1    10.0000 V   100.000 mA   1.00000 W
+    R2    10.0000 V   10.0000 mA  100.000 mW
+
+    Over its rating      Power      Rating
+    R1               1.00000 W  250.000 mW
+
+    Solved directly.
+
+    """
+  input = "V1 a 0 10\nR1 a 0 100 pmax=0.25\nR2 a 0 1k pmax=0.25"
+  with_tool(() => {
+    expect run_command("", input: input) == CommandResult { exit_code: 4, stdout }
+  })
+}

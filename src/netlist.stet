@@ -27,9 +27,11 @@ table Constant       | key: Str | unit: Unit {
   forward_gain       | "bf"     | :ratio
   reverse_gain       | "br"     | :ratio
   early_voltage      | "vaf"    | :volts
+  rating             | "pmax"   | :watts
 }
 
 table takes(kind: Kind, constant: Constant) -> Bool {
+  _           | :rating                          => true
   :diode      | :saturation_current or :emission => true
   :transistor | :saturation_current or :forward_gain or :reverse_gain or :early_voltage => true
   _           | _                                => false
@@ -90,7 +92,8 @@ fn Draft.read_part(edit self, name: Str, rest: [Text]) {
   var pins = List<Node>()
   for word in words[..kind.pin_count] { pins.push(@node_called(word)) }
   constants = read_constants(kind, assignments)
-  @parts.push(Part { name, pins, device: read_device(kind, words[kind.pin_count..], constants) })
+  device = read_device(kind, words[kind.pin_count..], constants)
+  @parts.push(Part { name, pins, device, rating: constants.get(:rating) })
 }
 
 // The constants begin at the word before the first "=".

@@ -5,6 +5,7 @@ import ./balance { OperatingPoint }
 import ./circuit { Circuit, base, collector, emitter, ground }
 import ./devices { Reading }
 import ./quantity
+import ./ratings
 import ./regions
 import ./solver { BadWiring, Method, NoBalance, Solution }
 
@@ -14,6 +15,7 @@ pub fn results(circuit: Circuit, solution: Solution) -> Text {
     node_table(circuit, point),
     part_table(point.readings),
     transistor_table(point.readings),
+    overload_table(point.readings),
     method_line(solution.method),
   ]
   sections.filter(section => not section.is_empty()).join("\n")
@@ -61,6 +63,15 @@ fn transistor_table(readings: [Reading]) -> Text {
   }
 
   titled_table(["Transistor", "Region", "Vbe", "Vce", "Ib", "Ic", "Ie", "Power"], rows)
+}
+
+fn overload_table(readings: [Reading]) -> Text {
+  var rows = List<List<Text>>()
+  for overload in ratings.overloads(readings) {
+    rows.push([overload.name, watts(overload.power), watts(overload.rating)])
+  }
+
+  titled_table(["Over its rating", "Power", "Rating"], rows)
 }
 
 fn method_line(method: Method) -> Text {
