@@ -16,8 +16,8 @@ table Kind       | letter: Str | pin_count: Size | form: Str {
   resistor       | "r"         | 2               | "Rname NODE NODE OHMS"
   voltage_source | "v"         | 2               | "Vname PLUS MINUS VOLTS"
   current_source | "i"         | 2               | "Iname FROM TO AMPS"
-  diode          | "d"         | 2               | "Dname ANODE CATHODE"
-  transistor     | "q"         | 3               | "Qname COLLECTOR BASE EMITTER npn|pnp"
+  diode          | "d"         | 2               | "Dname ANODE CATHODE [MODEL]"
+  transistor     | "q"         | 3               | "Qname COLLECTOR BASE EMITTER npn|pnp|MODEL"
 }
 
 // What may follow a part as NAME=VALUE. Each has to be above zero.
@@ -39,6 +39,14 @@ table takes(kind: Kind, constant: Constant) -> Bool {
 
 type Constants = Map<Constant, F64>
 
+table Family | kind: Kind {
+  d          | :diode
+  npn        | :transistor
+  pnp        | :transistor
+}
+
+type Model { family: Family, constants: Constants = Map() }
+
 const default_saturation_current = 1e-14
 
 // What has been read so far. Names are compared in lower case, and keep their first spelling.
@@ -47,36 +55,51 @@ type Draft {
   nodes: Map<Text, Node> = Map.of_pairs([("0", ground), ("gnd", ground)]),
   parts: List<Part> = [],
   part_names: Set<Text> = Set(),
+  // Each family is also a model, with the default constants.
+  models: Map<Text, Model> = Map.of(Family.all, family => (family.name, Model { family })),
   has_ended: Bool = false,
 }
 
 pub fn parse(text: Str) -> Circuit {
   var draft = Draft {}
-  for index, line in text.lines() {
-    draft.read_line(words_of(line)) catch e { fail BadNetlist.bad_line(index + 1, e.message) }
-  }
+  lines = text.lines().map(words_of)
+
+  // The models are read first, since a part may use one that's defined below it.
+  for_each_line(lines, (first, rest) => {
+    if first.equals_no_case_ascii(".model") { draft.read_model(rest) }
+  })
+
+  for_each_line(lines, (first, rest) => draft.read_line(first, rest))
 
   if draft.parts.is_empty() { fail BadNetlist.no_parts }
   Circuit { node_names: draft.node_names, parts: draft.parts }
+}
+
+// Passes on the first word and the others of each line that has any, and numbers a mistake.
+fn for_each_line(lines: [List<Text>], handle: fn(Text, [Text]) fails Mistake) {
+  for index, words in lines {
+    first = words.first() else continue
+    handle(first, words[1..]) catch e { fail BadNetlist.bad_line(index + 1, e.message) }
+  }
 }
 
 // A line's words, without its comment.
 fn words_of(line: Str) -> List<Text> {
   if line.trim_start().starts_with("*") { return [] }
   (content, _) = line.cut(';')
-  spaced = content.replace("=", " = ")
-  spaced.words().map(word => "{word}")
+  words_in(content.replace("=", " = "))
 }
 
-fn Draft.read_line(edit self, words: [Text]) {
-  first = words.first() else return
+fn words_in(text: Str) -> List<Text> { text.words().map(word => "{word}") }
+
+fn Draft.read_line(edit self, first: Str, rest: [Text]) {
   if @has_ended { fail mistake("only comments may follow .end") }
 
   match first.lower_ascii() {
-    ".op" | ".end" if words.size > 1 => fail mistake("nothing may follow {first} on its line")
-    ".op" => {}
+    ".op" | ".end" if rest.size > 0 => fail mistake("nothing may follow {first} on its line")
+    ".op" | ".model" => {}
     ".end" => @has_ended = true
-    else => @read_part(first, words[1..])
+    else => @read_part(first, rest)
   }
 }
 
@@ -92,8 +115,8 @@ fn Draft.read_part(edit self, name: Str, rest: [Text]) {
   var pins = List<Node>()
   for word in words[..kind.pin_count] { pins.push(@node_called(word)) }
   constants = read_constants(kind, assignments)
-  device = read_device(kind, words[kind.pin_count..], constants)
-  @parts.push(Part { name, pins, device, rating: constants.get(:rating) })
+  (device, rating) = @read_device(kind, words[kind.pin_count..], constants)
+  @parts.push(Part { name, pins, device, rating })
 }
 
 // The constants begin at the word before the first "=".
@@ -149,34 +172,73 @@ fn Draft.node_called(edit self, name: Str) -> Node {
   node
 }
 
-// `words` are those after the pins.
-fn read_device(kind: Kind, words: [Text], constants: Constants) -> Device {
-  match kind {
+// Returns the device and its rating. `words` are those between the pins and the constants.
+fn Draft.read_device(self, kind: Kind, words: [Text], constants: Constants) -> (Device, F64?) {
+  device: Device = match kind {
     :resistor => :resistor(read_positive(value_word(kind, words), :ohms, "a resistance"))
     :voltage_source => :voltage_source(read_number(value_word(kind, words), :volts))
     :current_source => :current_source(read_number(value_word(kind, words), :amps))
-    :diode if words.size > 0 => fail wrong_form(kind)
-    :diode => :diode(Diode {
-      saturation_current: constants.get(:saturation_current) else default_saturation_current,
-      emission: constants.get(:emission) else 1.0,
-    })
-    :transistor => :transistor(Transistor {
-      polarity: Polarity.from_name(value_word(kind, words).lower_ascii())
-        else fail wrong_form(kind),
-      saturation_current: constants.get(:saturation_current) else default_saturation_current,
-      forward_gain: constants.get(:forward_gain) else 100.0,
-      reverse_gain: constants.get(:reverse_gain) else 1.0,
-      early_voltage: constants.get(:early_voltage) else F64.infinity(),
-    })
+    :diode | :transistor => {
+      var model = @model_for(kind, words)
+      for constant, value in constants { model.constants[constant] = value }
+      return (model.device(), model.constants.get(:rating))
+    }
   }
+
+  (device, constants.get(:rating))
 }
 
 fn value_word(kind: Kind, words: [Text]) -> Text {
   match words {
     [value] => value
-    [label, value]
-      if kind is :voltage_source | :current_source and label.equals_no_case_ascii("dc") => value
+    [label, value] if kind != :resistor and label.equals_no_case_ascii("dc") => value
     else => fail wrong_form(kind)
+  }
+}
+
+fn Draft.model_for(self, kind: Kind, words: [Text]) -> Model {
+  name = match words {
+    [] if kind == :diode => "d"
+    [word] => word
+    else => fail wrong_form(kind)
+  }
+
+  model = @models.get(unicode.lower(name)) else fail mistake("there's no .model called {name}")
+  if model.family.kind != kind { fail mistake("{name} isn't a model of a {kind.name}") }
+  model
+}
+
+// `rest` is what follows ".model". SPICE puts the constants in parentheses, which mean nothing.
+fn Draft.read_model(edit self, rest: [Text]) {
+  bare = words_in(rest.join(" ").replace("(", " ").replace(")", " "))
+  (words, assignments) = split_at_constants(bare)
+  expected = mistake("expected .model NAME D|NPN|PNP")
+  [name, family_name] = words else fail expected
+  family = Family.from_name(family_name.lower_ascii()) else fail expected
+
+  key = unicode.lower(name)
+  if @models.has(key) { fail mistake("there's already a model called {name}") }
+  @models[key] = Model { family, constants: read_constants(family.kind, assignments) }
+}
+
+fn Model.device(self) -> Device {
+  match @family {
+    :d => :diode(Diode {
+      saturation_current: @constants.get(:saturation_current) else default_saturation_current,
+      emission: @constants.get(:emission) else 1.0,
+    })
+    :npn => :transistor(@transistor(:npn))
+    :pnp => :transistor(@transistor(:pnp))
+  }
+}
+
+fn Model.transistor(self, polarity: Polarity) -> Transistor {
+  Transistor {
+    polarity,
+    saturation_current: @constants.get(:saturation_current) else default_saturation_current,
+    forward_gain: @constants.get(:forward_gain) else 100.0,
+    reverse_gain: @constants.get(:reverse_gain) else 1.0,
+    early_voltage: @constants.get(:early_voltage) else F64.infinity(),
   }
 }
 

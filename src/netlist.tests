@@ -69,3 +69,34 @@ test "a transistor has a polarity, and constants of its own" {
   expect complaint("Q1 c b e npn n=2")
     .starts_with("1: n isn't one of this part's constants (is, bf")
 }
+
+test "a part takes its model's constants, apart from those that it gives itself" {
+  models = "\n.MODEL Small NPN(IS=2f BF=300 pmax=0.5)\n.model led d is=1e-20 n=2"
+  expect parse("Q1 c b e small bf=150" + models).parts
+    == parse("Q1 c b e npn is=2f bf=150 pmax=0.5").parts
+  expect parse("D1 a k LED pmax=1" + models).parts == parse("D1 a k is=1e-20 n=2 pmax=1").parts
+
+  both = parse("Q1 c b e small pmax=2\nQ2 c b e small" + models).parts
+  expect both.map(part => part.rating) == [2.0, 0.5]
+}
+
+test "a model that's missing, repeated or of the wrong kind is refused" {
+  expect complaint("Q1 c b e bc547") == "1: there's no .model called bc547"
+  expect complaint("D1 a k npn") == "1: npn isn't a model of a diode"
+  expect complaint(".model a d\n.model A npn") == "2: there's already a model called A"
+  expect complaint(".model a nmos") == "1: expected .model NAME D|NPN|PNP"
+  expect complaint(".model a d (bf=1)") == "1: bf isn't one of this part's constants (is, n, pmax)"
+  expect complaint("D1 a k m\n.end\n.model m d") == "3: only comments may follow .end"
+}
+
+const sample = ".model m npn (bf=50)\nV1 a 0 dc 5\nR1 a b 4.7k pmax=1\nD1 b c n=2\nQ1 a c 0 m\n.end"
+
+test "a damaged netlist is read, or refused by a line that it has" {
+  at = each(0..sample.size)
+  for stray in ["", " ", "=", "(", "\n", ";", ".", "é"] {
+    for damaged in [sample[..at] + stray + sample[at + 1..], sample[..at] + stray] {
+      verdict = complaint(damaged)
+      if verdict.cut(':').0.to_int() is some(number) { expect 1 <= number <= damaged.lines().size }
+    }
+  }
+}
