@@ -44,7 +44,7 @@ fn run(options: Options) -> Exit {
   solution = solver.solve(listed) catch e {
     fail match e {
       BadWiring(wiring) => Stop { exit: :refused, messages: report.wiring_faults(listed, wiring) }
-      NoBalance(failure) => stop(:no_balance, report.no_balance(failure))
+      NoBalance(failure) => Stop { exit: :no_balance, messages: report.no_balance(failure) }
     }
   }
 

@@ -129,3 +129,14 @@ test "a part that's over its rating is listed after the results" with scenarios 
     expect run_command("", input: input) == CommandResult { exit_code: 4, stdout }
   })
 }
+
+test "a junction that's across a supply is named, whether or not there's an answer" with scenarios {
+  with_tool(() => {
+    solved = run_command("", input: "V1 a 0 5\nD1 a 0")
+    expect solved.exit_code == 0 and solved.stdout.contains("\nWarning: a junction of D1 carries ")
+
+    failed = run_command("", input: "V1 a 0 100\nD1 a 0")
+    expect failed.exit_code == 3 and failed.stdout == ""
+    expect failed.stderr.contains("\nbias: at that point, a junction of D1 carries ")
+  })
+}

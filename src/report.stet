@@ -1,5 +1,6 @@
 // Words the results and the refusals.
 
+import printf
 import unicode
 import ./balance { OperatingPoint }
 import ./circuit { Circuit, base, collector, emitter, ground }
@@ -8,6 +9,7 @@ import ./quantity
 import ./ratings
 import ./regions
 import ./solver { BadWiring, Method, NoBalance, Solution }
+import ./warnings
 
 pub fn results(circuit: Circuit, solution: Solution) -> Text {
   point = solution.point
@@ -16,6 +18,7 @@ pub fn results(circuit: Circuit, solution: Solution) -> Text {
     part_table(point.readings),
     transistor_table(point.readings),
     overload_table(point.readings),
+    warning_lines(point),
     method_line(solution.method),
   ]
   sections.filter(section => not section.is_empty()).join("\n")
@@ -74,6 +77,11 @@ fn overload_table(readings: [Reading]) -> Text {
   titled_table(["Over its rating", "Power", "Rating"], rows)
 }
 
+fn warning_lines(point: OperatingPoint) -> Text {
+  messages = warnings.beyond_the_models(point.readings)
+  messages.map(message => "Warning: {printf.replace_control_chars(message)}\n").join("")
+}
+
 fn method_line(method: Method) -> Text {
   match method {
     :direct => "Solved directly.\n"
@@ -108,7 +116,14 @@ pub fn wiring_faults(circuit: Circuit, wiring: BadWiring) -> List<Text> {
   faults
 }
 
-pub fn no_balance(failure: NoBalance) -> Text {
+pub fn no_balance(failure: NoBalance) -> List<Text> {
   percent = ((failure.reached * 1e3).floor() / 10.0).to_fixed(1)
-  "no steady state was found: ramping the supplies stopped at {percent}%"
+  var messages: List<Text> = [
+    "no steady state was found: ramping the supplies stopped at {percent}%",
+  ]
+  for warning in warnings.beyond_the_models(failure.readings) {
+    messages.push("at that point, {warning}")
+  }
+
+  messages
 }

@@ -2,6 +2,7 @@
 
 import ./balance { Guess, OperatingPoint }
 import ./circuit { Circuit, Node, Part, ground }
+import ./devices { Reading }
 import ./grounding
 import ./newton
 import ./source_loops
@@ -10,8 +11,9 @@ import ./wide { Wide }
 // The wiring leaves the circuit without a single answer. `source_loop` has positions of parts.
 pub data BadWiring { floating: List<Node>, source_loop: List<Int>? }
 
-// `reached` is the highest fraction of the supplies at which the circuit did balance.
-pub data NoBalance { reached: F64 }
+// `reached` is the highest fraction of the supplies at which the circuit did balance, and
+// `readings` are from there.
+pub data NoBalance { reached: F64, readings: List<Reading> }
 
 pub type Method = direct | ramped(steps: Int) | settled
 
@@ -36,7 +38,7 @@ pub fn solve(circuit: Circuit) -> Solution {
 // Eases the supplies up from zero, where every voltage is zero, and starts each step from the
 // answer to the one before. The stride grows after a success, and shrinks after a failure.
 fn ramp(circuit: Circuit) -> Solution {
-  var voltages = Guess.all_zero(circuit).voltages
+  var voltages = Guess.all_zero(circuit).voltages, readings = List<Reading>()
   var reached = 0.0, stride = first_stride, steps = 0
   for _ in 0..max_attempts {
     target = min(reached + stride, 1.0)
@@ -44,6 +46,7 @@ fn ramp(circuit: Circuit) -> Solution {
       steps += 1
       if target == 1.0 { return Solution { point, method: :ramped(steps) } }
       voltages = point.voltages
+      readings = point.readings
       reached = target
       stride *= 2.0
     } else {
@@ -52,7 +55,7 @@ fn ramp(circuit: Circuit) -> Solution {
     }
   }
 
-  point = settle(circuit, voltages) else fail NoBalance { reached }
+  point = settle(circuit, voltages) else fail NoBalance { reached, readings }
   Solution { point, method: :settled }
 }
 

@@ -1,0 +1,28 @@
+// Answers that balance, but that a real circuit wouldn't give.
+
+import ./devices { Reading }
+import ./quantity
+
+// The models have no series resistance and no breakdown, so beyond these they're fiction.
+const max_believable_amps = 1e3
+const max_believable_reverse_volts = 1e3
+
+pub fn beyond_the_models(readings: [Reading]) -> List<Text> { readings.filter_map(strain) }
+
+fn strain(reading: Reading) -> Text? {
+  name = reading.part.name
+  for which, junction in devices.junctions_of(reading.part) {
+    if reading.injection(which) > max_believable_amps {
+      amps = quantity.format(reading.injection(which), :amps)
+      return "a junction of {name} carries {amps}: is a series resistor missing?"
+    }
+
+    reverse_bias = reading.voltage(junction.cathode, junction.anode)
+    if reverse_bias > max_believable_reverse_volts {
+      volts = quantity.format(reverse_bias, :volts)
+      return "a junction of {name} is reverse-biased by {volts}: breakdown isn't modeled"
+    }
+  }
+
+  none
+}
