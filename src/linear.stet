@@ -49,6 +49,24 @@ pub fn System.solve(take self) -> List<Wide>? {
   if unknowns.all(unknown => unknown.float().is_finite()) { unknowns } else { none }
 }
 
+// Returns none if the equations are singular.
+pub fn System.has_negative_determinant(take self) -> Bool? {
+  pivots = try @eliminate_all()
+  var sign_changes = pivots.count(pivot => pivot.value.float() < 0.0)
+
+  // Each exchange of rows that brings a pivot onto the diagonal changes the sign too.
+  var pivot_columns = List.filled(pivots.size, 0)
+  for pivot in pivots { pivot_columns[pivot.row] = pivot.column }
+  for row in 0..pivots.size {
+    while pivot_columns[row] != row {
+      pivot_columns.swap(row, pivot_columns[row])
+      sign_changes += 1
+    }
+  }
+
+  sign_changes % 2 == 1
+}
+
 // Always takes the column with the fewest entries next, which keeps the rows sparse.
 fn System.eliminate_all(edit self) -> List<Pivot>? {
   var pivots = List<Pivot>(), is_done = List.filled(@columns.size, false)

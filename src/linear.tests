@@ -50,3 +50,18 @@ test "a planted answer is found" (seed: u64) {
   found = answer(entries, right_sides) else panic("no answer")
   for column in 0..size { expect (found[column] - planted[column]).abs() <= 1e-20 }
 }
+
+type Small = Int where -3 <= it <= 3
+
+test "the determinant's sign agrees with the rule of Sarrus" (m: [Small; 9]) {
+  determinant = m[0] * m[4] * m[8]
+    + m[1] * m[5] * m[6]
+    + m[2] * m[3] * m[7]
+    - m[2] * m[4] * m[6]
+    - m[1] * m[3] * m[8]
+    - m[0] * m[5] * m[7]
+  entries = List.filled_by(9, i => (i / 3, i % 3, F64(m[i]))).filter(entry => entry.2 != 0.0)
+  if determinant != 0 {
+    expect system_of(entries, [0.0, 0.0, 0.0]).has_negative_determinant() == (determinant < 0)
+  }
+}

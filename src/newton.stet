@@ -36,6 +36,16 @@ pub fn solve(circuit: Circuit, start: [Wide]) -> OperatingPoint? {
   none
 }
 
+// Whether the slightest disturbance would grow, as at the midpoint of a flip-flop. In a circuit
+// without gain, the tangent's determinant has a factor of -1 for each voltage source. The opposite
+// sign means an odd number of modes that run away, whatever the capacitances are. An even number
+// goes unnoticed.
+pub fn is_unstable(circuit: Circuit, point: OperatingPoint) -> Bool {
+  biases = circuit.parts.map(part => devices.biases(part, point.voltages))
+  Tangent { system, sources, .. } = Tangent(circuit, point.voltages, biases)
+  system.has_negative_determinant() is some(is_negative) and is_negative != (sources.size % 2 == 1)
+}
+
 // Moves each junction's bias toward what the node voltages give it. Returns true if any had to stop
 // short.
 fn follow_voltages(edit biases: [List<F64>], circuit: Circuit, voltages: [Wide]) -> Bool {

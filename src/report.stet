@@ -18,7 +18,7 @@ pub fn results(circuit: Circuit, solution: Solution) -> Text {
     part_table(point.readings),
     transistor_table(point.readings),
     overload_table(point.readings),
-    warning_lines(point),
+    warning_lines(circuit, point),
     method_line(solution.method),
   ]
   sections.filter(section => not section.is_empty()).join("\n")
@@ -77,8 +77,8 @@ fn overload_table(readings: [Reading]) -> Text {
   titled_table(["Over its rating", "Power", "Rating"], rows)
 }
 
-fn warning_lines(point: OperatingPoint) -> Text {
-  messages = warnings.beyond_the_models(point.readings)
+fn warning_lines(circuit: Circuit, point: OperatingPoint) -> Text {
+  messages = warnings.about(circuit, point)
   messages.map(message => "Warning: {printf.replace_control_chars(message)}\n").join("")
 }
 

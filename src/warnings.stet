@@ -1,11 +1,25 @@
 // Answers that balance, but that a real circuit wouldn't give.
 
+import ./balance { OperatingPoint }
+import ./circuit { Circuit }
 import ./devices { Reading }
+import ./newton
 import ./quantity
 
 // The models have no series resistance and no breakdown, so beyond these they're fiction.
 const max_believable_amps = 1e3
 const max_believable_reverse_volts = 1e3
+
+pub fn about(circuit: Circuit, point: OperatingPoint) -> List<Text> {
+  var messages = beyond_the_models(point.readings)
+  if newton.is_unstable(circuit, point) {
+    messages.push(
+      "this balance is unstable: positive feedback would tip the circuit into another state"
+    )
+  }
+
+  messages
+}
 
 pub fn beyond_the_models(readings: [Reading]) -> List<Text> { readings.filter_map(strain) }
 

@@ -2,7 +2,8 @@ import ./netlist
 import ./solver
 
 fn warnings_for(text: Str) -> List<Text> {
-  beyond_the_models(solver.solve(netlist.parse(text)).point.readings)
+  read = netlist.parse(text)
+  about(read, solver.solve(read).point)
 }
 
 test "heavy but believable loads draw no warning" {
@@ -17,4 +18,28 @@ test "a junction that's straight across a supply is named" {
 test "a current that's forced backward through a diode is named" {
   expect warnings_for("I1 0 a 1m\nD1 0 a")
     == ["a junction of D1 is reverse-biased by 1.00000 GV: breakdown isn't modeled"]
+}
+
+// Each collector feeds the other base through `feedback`. The loop's gain is about 100k / feedback.
+fn flip_flop(feedback: Str) -> Text {
+  """
+    V1 top 0 5
+    R1 top c1 1k
+    R2 top c2 1k
+    R3 c1 b2 {feedback}
+    R4 c2 b1 {feedback}
+    Q1 c1 b1 0 npn
+    Q2 c2 b2 0 npn
+    """
+}
+
+test "a flip-flop's midpoint is unstable, unless its loop gain is below one" {
+  spare_source = each("", "\nV2 spare 0 1")
+  expect warnings_for(flip_flop("90k") + spare_source).map(text => text.cut(':').0)
+    == ["this balance is unstable"]
+  expect warnings_for(flip_flop("110k") + spare_source).is_empty()
+}
+
+test "a flip-flop that has been tipped is stable" {
+  expect warnings_for(flip_flop("10k") + "\nR5 b1 0 100").is_empty()
 }
