@@ -1,0 +1,42 @@
+#!/bin/sh
+# Solves large circuits whose answers are known, with the built program, $PROGRAM.
+set -eu
+
+expect_line() {
+  grep -qE -- "$1" out || { echo "no line of the output matches '$1'"; exit 1; }
+}
+
+# A chain of 100,000 equal resistors.
+awk 'BEGIN {
+  print "V1 n100000 0 10\nR0 n1 0 1k"
+  for (i = 1; i < 100000; i++) print "R" i, "n" i, "n" (i + 1), "1k"
+}' | "$PROGRAM" > out
+expect_line '^n25000 +2\.50000 V$'
+
+# A 61 by 61 mesh, fed at opposite corners. Its middle is at half the supply.
+awk 'BEGIN {
+  print "V1 n0_0 0 10\nV2 n60_60 0 0"
+  for (i = 0; i <= 60; i++) for (j = 0; j < 60; j++) {
+    print "Ra" i "_" j, "n" i "_" j, "n" i "_" (j + 1), "1k"
+    print "Rb" i "_" j, "n" j "_" i, "n" (j + 1) "_" i, "1k"
+  }
+}' | "$PROGRAM" > out
+expect_line '^n30_30 +5\.00000 V$'
+
+# 5,000 amplifier stages on one supply.
+awk 'BEGIN {
+  print "VCC vcc 0 12\n.model small npn bf=200 vaf=100"
+  for (i = 0; i < 5000; i++) {
+    print "Ra" i, "vcc b" i, "47k\nRb" i, "b" i, "0 10k\nRc" i, "vcc c" i, "4.7k\nRe" i, "e" i, "0 1k"
+    print "Q" i, "c" i, "b" i, "e" i, "small"
+  }
+}' | "$PROGRAM" > out
+[ "$(grep -cE '^c[0-9]+ +5\.50944 V$' out)" = 5000 ]
+[ "$(grep -cE '^Q[0-9]+ +active ' out)" = 5000 ]
+
+# A loop of 100,000 voltage sources is refused, and all of them are named.
+code=0
+awk 'BEGIN { for (i = 0; i < 100000; i++) print "V" i, i, (i + 1) % 100000, 1 }' \
+  | "$PROGRAM" 2> out || code=$?
+[ "$code" = 1 ]
+[ "$(tr ',' '\n' < out | wc -l)" -eq 100000 ]
