@@ -37,11 +37,14 @@ pub fn accept(circuit: Circuit, guess: Guess) -> OperatingPoint? {
   OperatingPoint { voltages: guess.voltages, readings }
 }
 
-// The tolerance is 1 pA, plus a billionth of the largest current.
+// The tolerance is 1 pA, plus a billionth of the largest current in any part on the node. That may
+// be at another pin, since a saturated transistor's collector current is the small difference of
+// two that are as large as its base current, and carries their rounding.
 fn adds_up(pins: [Pin]) -> Bool {
   currents = pins.map(pin => pin.current)
-  largest = currents.map(current => current.abs()).max() else 0.0
-  currents.all(current => current.is_finite())
+  largest = pins.map(pin => pin.part_current).max() else 0.0
+  largest.is_finite()
+    and currents.all(current => current.is_finite())
     and math.exact_sum(currents).abs() <= 1e-12 + 1e-9 * largest
 }
 

@@ -132,3 +132,8 @@ test "a latch that snaps on partway up the ramp is followed to its new state" {
   expect solution.point.readings.size == latch.parts.size
   expect solution.point.readings.filter_map(regions.region_of) == [:saturation, :saturation]
 }
+
+test "an open collector balances, however hard the base is driven" {
+  driven = "V1 e 0 30\nR1 b 0 0.0435\nQ1 c b e pnp bf=50 vaf=60"
+  expect (30.0 - voltage_at("c", driven) - thermal * 2.0.ln()).abs() < 1e-3
+}
