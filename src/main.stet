@@ -4,6 +4,7 @@
 
 import cli
 import io
+import printf
 import ./circuit { Circuit }
 import ./netlist
 import ./ratings
@@ -58,7 +59,10 @@ fn run(options: Options) -> Exit {
 fn main() -> u8 {
   options = cli.read<Options>("bias") catch e { return cli.report(e) }
   exit = run(options) catch stopped {
-    for message in stopped.messages { io.print_error("bias: {message}") }
+    for message in stopped.messages {
+      io.print_error("bias: {printf.replace_control_chars(message)}")
+    }
+
     stopped.exit
   }
 

@@ -140,3 +140,12 @@ test "a junction that's across a supply is named, whether or not there's an answ
     expect failed.stderr.contains("\nbias: at that point, a junction of D1 carries ")
   })
 }
+
+test "a netlist can't send control codes to the terminal" with scenarios {
+  with_tool(() => {
+    printed =
+      run_command("", input: each("X\u{1b}[31m", "V1 \u{1b}[31m 0 5\nD\u{1b}[31m \u{1b}[31m 0"))
+    output = printed.stdout + printed.stderr
+    expect output.contains("[31m") and not output.contains("\u{1b}")
+  })
+}
