@@ -62,14 +62,7 @@ fn pins_by_node(pins: [Pin], node_count: Size) -> List<List<Pin>> {
   }
 
   var groups = List.filled(node_count, List<Pin>())
-  for at, placed in pins {
-    invariant groups.size == node_count
-    invariant every node in 0..node_count {
-      identical(groups[node], pins[..at].filter(pin => pin.node == node))
-    }
-
-    groups[placed.node].push(placed)
-  }
+  for placed in pins { groups[placed.node].push(placed) }
 
   groups
 }

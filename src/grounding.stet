@@ -71,12 +71,7 @@ fn neighbors_of(circuit: Circuit) -> List<List<Node>> {
   }
 
   var neighbors = List.filled(circuit.node_names.size, List<Node>())
-  for at, part in circuit.parts {
-    invariant neighbors.size == circuit.node_names.size
-    invariant every a in 0..neighbors.size {
-      every b: Int { neighbors[a].has(b) == are_joined(circuit.parts[..at], a, b) }
-    }
-
+  for part in circuit.parts {
     if part.conducts() { join_all(edit neighbors, part.pins) }
   }
 

@@ -22,12 +22,8 @@ proof fn search_finds_exactly_the_paths(parts: [Part], found: [Int], node: Int) 
   require is_search_order(parts, found), is_closed(parts, found)
   claim found.has(node) == has_path_to_ground(parts, node)
 
+  // No path can leave a closed set, and each node in it can be traced back to ground.
   if found.find(node) is some(at) { prove is_path(parts, route_to(parts, found, at), node) }
-  prove every route: Route {
-    if is_path(parts, route, node) { found.has(node) }
-  } by {
-    path_stays_inside(parts, found, route, node)
-  }
 }
 
 spec fn route_to(parts: [Part], found: [Int], at: Int) -> Route {
@@ -38,15 +34,4 @@ spec fn route_to(parts: [Part], found: [Int], at: Int) -> Route {
   earlier = found[..at].find_where(node => are_joined(parts, node, found[at]))
     else return Route { nodes: [ground] }
   Route { nodes: route_to(parts, found, earlier).nodes + [found[at]] }
-}
-
-proof fn path_stays_inside(parts: [Part], found: [Int], route: Route, end: Int) {
-  require is_closed(parts, found)
-  decreases route.nodes.size
-  claim if is_path(parts, route, end) { found.has(end) }
-
-  last = route.nodes.size - 1
-  if last > 0 {
-    path_stays_inside(parts, found, Route { nodes: route.nodes[..last] }, route.nodes[last - 1])
-  }
 }

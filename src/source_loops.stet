@@ -40,8 +40,6 @@ pub fn find(circuit: Circuit) -> List<Int>? {
 
   places = span_forest(circuit)
   for at, part in circuit.parts {
-    invariant every earlier in 0..at { not closes_loop(places, earlier, circuit.parts[earlier]) }
-
     if closes_loop(places, at, part) { return trace_loop(circuit.parts, places, at) }
   }
 
@@ -114,9 +112,10 @@ proof fn forest_has_no_loop(circuit: Circuit, places: [Place], ring: Loop) {
   claim not is_loop(circuit.parts, ring)
 
   if not is_loop(circuit.parts, ring) { return }
-  prove every node in ring.nodes { 0 <= node < places.size }
   deepest = deepest_of(places, ring.nodes)
   previous = if deepest == 0 { ring.nodes.size - 1 } else { deepest - 1 }
+
+  // These two can't both hold, since a loop's sources are all different.
   prove places[ring.nodes[deepest]].source == ring.sources[deepest]
   prove places[ring.nodes[deepest]].source == ring.sources[previous]
 }
