@@ -12,3 +12,13 @@
 4. Each transistor is in exactly one operating region.
 5. I'm told of every part that dissipates more than its rating, and of no other.
 6. Nothing that I wrote is ignored or guessed at: a line is understood, or refused by its number.
+
+## Other rules that a user would notice
+- Floating nodes and a loop of sources are reported together. Of several loops, one is named at a time.
+- Voltage sources in a loop are refused even if their voltages agree.
+- A resistance and every constant must be above zero. A constant that the model doesn't have, such as `rs` in a vendor's model, is refused.
+- Mistakes in `.model` lines are reported before those in other lines. Only comments may follow `.end`.
+- A part that's exactly at its rating isn't over it. A source counts only the power that it takes in.
+- Values have six significant digits. Less than 1 pV, 1 fA or 1 fW is printed as 0.
+- A junction that carries over 1 kA, or is reverse-biased by over 1 kV, gets a warning, which doesn't change the exit code.
+- A circuit with several steady states, such as a flip-flop, gets one of them. If that one is unstable there's a warning, but two separate instabilities hide each other.
