@@ -17,6 +17,7 @@
 - Floating nodes and a loop of sources are reported together. Of several loops, one is named at a time.
 - Voltage sources in a loop are refused even if their voltages agree.
 - A resistance and every constant must be above zero. A constant that the model doesn't have, such as `rs` in a vendor's model, is refused.
+- A number other than zero is refused if it's smaller than about 2e-308, with or without its multiplier.
 - Mistakes in `.model` lines are reported before those in other lines. Only comments may follow `.end`.
 - A part that's exactly at its rating isn't over it. A source counts only the power that it takes in.
 - Values have six significant digits. Less than 1 pV, 1 fA or 1 fW is printed as 0.

@@ -29,6 +29,7 @@ test "a line that isn't understood is refused by its number" {
   expect complaint("R1 a b 0") == "1: a resistance has to be above zero, and 0 isn't"
   expect complaint("R1 a b -1k") == "1: a resistance has to be above zero, and -1k isn't"
   expect complaint("R1 a b 1M") == "1: 1M is ambiguous: write meg for mega, or m for milli"
+  expect complaint("V1 a 0 1e-999") == "1: 1e-999 is too close to zero to work with"
   expect complaint("V1 a b 5A") == "1: 5A isn't a number such as 4.7kV or 1e-3"
   expect complaint("R1 a b 1\nr1 b 0 1") == "2: there's already a part called r1"
   expect complaint("C1 a b 1u") == "1: C1: a capacitor passes no steady current, so leave it out"

@@ -11,7 +11,7 @@ pub table Unit | symbol: Str | floor: F64 {
   ratio        | ""          | 1e-15
 }
 
-pub type BadNumber = not_a_number | ambiguous_m
+pub type BadNumber = not_a_number | ambiguous_m | too_small
 
 // SPICE's multipliers, in lower case, with their powers of ten.
 table multiplier_power(multiplier: Str) -> Int? {
@@ -31,6 +31,7 @@ table multiplier_power(multiplier: Str) -> Int? {
 const prefixes: List<Text> = ["f", "p", "n", "u", "m", "", "k", "M", "G", "T"]
 const lowest_prefix_power = -15
 const decimal_characters = ascii_set("0123456789+-.eE")
+const zero_characters = ascii_set("0+-.")
 
 // Reads a decimal, then an optional multiplier, then optionally the unit's symbol.
 pub fn parse(word: Str, unit: Unit) -> F64 {
@@ -47,7 +48,15 @@ pub fn parse(word: Str, unit: Unit) -> F64 {
   (digits, exponent) = number.decimal_digits() else fail BadNumber.not_a_number
   value = F64.from_decimal(digits, exponent + power)
   if not value.is_finite() { fail BadNumber.not_a_number }
+  if is_written_as_zero(word) { return 0.0 }
+
+  // Anything smaller has lost some or all of its digits.
+  if min(number.abs(), value.abs()) < F64.smallest_normal() { fail BadNumber.too_small }
   value
+}
+
+fn is_written_as_zero(word: Str) -> Bool {
+  not (word.get(word.skip(0, zero_characters)) is some('1'..='9'))
 }
 
 // Writes six significant digits, with an SI prefix if there's one for the size.

@@ -17,6 +17,18 @@ test "what isn't a number of the right unit is refused" {
   expect parse(word, :volts) fails :not_a_number
 }
 
+test "a number that would be rounded to zero, or lose digits, is refused" {
+  word = each("1e-999", "-0.001e-999", "1e-99999999999999999999", "1e-300f", "1.2345e-322t")
+  expect parse(word, :volts) fails :too_small
+  expect parse("0.{"0".repeat(400)}1", :volts) fails :too_small
+}
+
+test "zero is zero however it's written, and the smallest numbers are kept" {
+  expect parse(each("0", "-0.0", "+.0mV", "00e-999", "0e5k"), :volts) == 0.0
+  expect parse("3e-308", :volts) == 3e-308
+  expect parse("3e-293f", :volts) == 3e-308
+}
+
 test "a capital M is refused, since it could be milli or mega" {
   expect parse(each("1M", "1Mohm"), :ohms) fails :ambiguous_m
 }
