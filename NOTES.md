@@ -18,6 +18,7 @@
 - Voltage sources in a loop are refused even if their voltages agree.
 - A resistance and every constant must be above zero. A constant that the model doesn't have, such as `rs` in a vendor's model, is refused.
 - A number other than zero is refused if it's smaller than about 2e-308, with or without its multiplier.
+- A `.model` may have one pair of parentheses, around all of its constants.
 - Mistakes in `.model` lines are reported before those in other lines. Only comments may follow `.end`.
 - A part that's exactly at its rating isn't over it. A source counts only the power that it takes in.
 - Values have six significant digits. Less than 1 pV, 1 fA or 1 fW is printed as 0.

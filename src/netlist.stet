@@ -208,10 +208,9 @@ fn Draft.model_for(self, kind: Kind, words: [Text]) -> Model {
   model
 }
 
-// `rest` is what follows ".model". SPICE puts the constants in parentheses, which mean nothing.
+// `rest` is what follows ".model".
 fn Draft.read_model(edit self, rest: [Text]) {
-  bare = words_in(rest.join(" ").replace("(", " ").replace(")", " "))
-  (words, assignments) = split_at_constants(bare)
+  (words, assignments) = split_model(rest)
   expected = mistake("expected .model NAME D|NPN|PNP")
   [name, family_name] = words else fail expected
   family = Family.from_name(family_name.lower_ascii()) else fail expected
@@ -219,6 +218,25 @@ fn Draft.read_model(edit self, rest: [Text]) {
   key = unicode.lower(name)
   if @models.has(key) { fail mistake("there's already a model called {name}") }
   @models[key] = Model { family, constants: read_constants(family.kind, assignments) }
+}
+
+const parentheses = ascii_set("()")
+
+// Like `split_at_constants`, but SPICE may put one pair of parentheses around all of them.
+fn split_model(words: [Text]) -> (List<Text>, List<Text>) {
+  text = words.join(" ")
+  if text.find_in(parentheses) is none {
+    (before, assignments) = split_at_constants(words)
+    return (before, assignments)
+  }
+
+  if text.cut('(') is (before, some(after))
+      and after.strip_suffix(")") is some(inside)
+      and (before + inside).find_in(parentheses) is none {
+    return (words_in(before), words_in(inside))
+  }
+
+  fail mistake("a model may have one pair of parentheses, around all of its constants")
 }
 
 fn Model.device(self) -> Device {

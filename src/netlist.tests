@@ -90,6 +90,31 @@ test "a model that's missing, repeated or of the wrong kind is refused" {
   expect complaint("D1 a k m\n.end\n.model m d") == "3: only comments may follow .end"
 }
 
+test "a model's constants may be in parentheses, however they're spaced" {
+  constants = each(" bf=3 br=2", "(bf=3 br=2)", " ( bf = 3 br=2 ) ; (small)", " (bf=3 br=2)")
+  expect first_device("Q1 c b e x\n.model x npn{constants}")
+    == first_device("Q1 c b e npn bf=3 br=2")
+  expect first_device("D1 a k x\n.model x d ()") == first_device("D1 a k")
+}
+
+test "parentheses anywhere else in a model are refused" {
+  misplaced = each(
+    "x npn )) bf=(3",
+    "x npn (bf=3",
+    "x npn bf=3)",
+    "x npn )bf=3(",
+    "x npn ((bf=3))",
+    "x npn (bf=3) br=2",
+    "x npn (bf=3) (br=2)",
+    "x npn bf(=)3",
+    "(x) npn",
+  )
+  expect complaint(".model {misplaced}")
+    == "1: a model may have one pair of parentheses, around all of its constants"
+  expect complaint(each(".model (x npn)", ".model x (npn bf=3)", ".model x npn bf=3 (br=2)"))
+    == "1: expected .model NAME D|NPN|PNP"
+}
+
 const sample = ".model m npn (bf=50)\nV1 a 0 dc 5\nR1 a b 4.7k pmax=1\nD1 b c n=2\nQ1 a c 0 m\n.end"
 
 test "a damaged netlist is read, or refused by a line that it has" {
