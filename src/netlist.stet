@@ -61,6 +61,11 @@ type Draft {
 }
 
 pub fn parse(text: Str) -> Circuit {
+  // An editor may show what follows a lone CR as a new line, though a comment would swallow it.
+  if text.lines().find_where(line => line.trim().has('\r')) is some(index) {
+    fail BadNetlist.bad_line(index + 1, "a line has to end in LF or CR LF, and not in CR alone")
+  }
+
   var draft = Draft {}
   lines = text.lines().map(words_of)
 

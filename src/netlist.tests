@@ -40,6 +40,13 @@ test "a line that isn't understood is refused by its number" {
   expect complaint("R1 a b 1\n.end\nR2 a b 1") == "3: only comments may follow .end"
 }
 
+test "a part can't be lost in a comment that ends in a lone CR" {
+  comment = each("* load", "R2 a 0 1 ; load")
+  expect complaint("R1 a 0 1\n{comment}\rR3 a 0 1")
+    == "2: a line has to end in LF or CR LF, and not in CR alone"
+  expect complaint("R1 a 0 1\r\r\n{comment}\r") == "accepted"
+}
+
 fn first_device(text: Str) -> Device { parse(text).parts[0].device }
 
 test "a diode's constants are optional" {
