@@ -133,3 +133,43 @@ test "a damaged netlist is read, or refused by a line that it has" {
     }
   }
 }
+
+// Every model here is used, and no constant is overridden or has its default value.
+const strict_sample = """
+  .model m pnp (is=2f bf=50 br=3 vaf=70 pmax=2)
+  .model led d n=2 is=3p
+  V1 a 0 -5.5 pmax=3
+  I1 a b 15m
+  R1 b c 4.7k pmax=1
+  D1 b c led pmax=4
+  Q1 a c 0 m
+  Q2 c b a npn bf=25
+  """
+
+fn is_refused_or_different(edited: Str, line_number: Int) -> Bool {
+  read = parse(edited) catch e {
+    // A part that names a model is at fault too, once that model's name or family has changed.
+    return e is :bad_line(number, message) and (number == line_number or message.contains("model"))
+  }
+
+  read != parse(strict_sample)
+}
+
+test "no stray word or sign is ignored, wherever it stands" {
+  at = each(0..=strict_sample.size)
+  (before, after) = (strict_sample[..at], strict_sample[at..])
+  for stray in [
+    "(", ")", "=", ",", "x", "7", "e-999", "é", " x ", " 7 ", " () ", " tc=1 ", " bf=9 ",
+  ] {
+    expect is_refused_or_different(before + stray + after, before.count("\n") + 1)
+  }
+}
+
+test "every character counts, so none can be left out unnoticed" {
+  at = each(0..strict_sample.size)
+  (before, after) = (strict_sample[..at], strict_sample[at + 1..])
+
+  // The space before a parenthesis is optional.
+  if after.starts_with("(") { return }
+  expect is_refused_or_different(before + after, before.count("\n") + 1)
+}
