@@ -13,7 +13,7 @@ pub data Reading { part: Part, pins: List<Pin> } where pins.size == part.pins.si
 // `source_current` matters only for a voltage source, whose current its voltage doesn't fix.
 pub fn measure(part: Part, voltages: [Wide], source_current: F64) -> Reading {
   currents = match part.device {
-    :resistor(ohms) => in_and_out(between(part, 0, 1, voltages) / ohms)
+    :resistor(ohms) => in_and_out(between(part, 0, 1, voltages).float() / ohms)
     :voltage_source(_) => in_and_out(source_current)
     :current_source(amps) => in_and_out(amps)
     :diode(_) | :transistor(_) => semiconductor_currents(part, voltages)
@@ -33,13 +33,13 @@ pub fn measure(part: Part, voltages: [Wide], source_current: F64) -> Reading {
 fn in_and_out(current: F64) -> List<F64> { [current, -current] }
 
 fn semiconductor_currents(part: Part, voltages: [Wide]) -> List<F64> {
-  var currents = List.filled(part.pins.size, 0.0)
+  var currents = List.filled(part.pins.size, wide.zero)
   for flow in flows(part, biases(part, voltages)) {
-    currents[flow.from] += flow.current
-    currents[flow.to] -= flow.current
+    currents[flow.from] = currents[flow.from].plus(flow.current)
+    currents[flow.to] = currents[flow.to].minus(flow.current)
   }
 
-  currents
+  currents.map(current => current.float())
 }
 
 pub fn junctions_of(part: Part) -> List<Junction> {
@@ -83,52 +83,59 @@ fn oriented(transistor: Transistor, first: Int, second: Int) -> (Int, Int) {
 }
 
 // The forward voltage on each of the part's junctions.
-pub fn biases(part: Part, voltages: [Wide]) -> List<F64> {
+pub fn biases(part: Part, voltages: [Wide]) -> List<Wide> {
   junctions_of(part).map(junction => between(part, junction.anode, junction.cathode, voltages))
 }
 
-fn between(part: Part, pin: Int, reference: Int, voltages: [Wide]) -> F64 {
-  voltages[part.pins[pin]].minus(voltages[part.pins[reference]]).float()
+fn between(part: Part, pin: Int, reference: Int, voltages: [Wide]) -> Wide {
+  voltages[part.pins[pin]].minus(voltages[part.pins[reference]])
 }
 
 // A current between two of a part's pins, with its derivative by each junction's bias.
-pub data Flow { from: Int, to: Int, current: F64, slopes: List<F64> }
+pub data Flow { from: Int, to: Int, current: Wide, slopes: List<F64> }
+
+// A junction at some bias, with the current that it injects there and that current's derivative.
+data Biased { junction: Junction, bias: Wide, current: Wide, slope: F64 }
 
 // The currents that the part's junctions control, when they have these biases.
-pub fn flows(part: Part, bias: [F64]) -> List<Flow> {
-  all = junctions_of(part)
+pub fn flows(part: Part, bias: [Wide]) -> List<Flow> {
+  var all = List<Biased>()
+  for i, junction in junctions_of(part) {
+    (current, slope) = (junction.current(bias[i]), junction.slope(bias[i].float()))
+    all.push(Biased { junction, bias: bias[i], current, slope })
+  }
+
   match part.device {
     :resistor(_) | :voltage_source(_) | :current_source(_) => []
-    :diode(_) => [flow_across(all, bias, 0, gain: 1.0)]
+    :diode(_) => [flow_across(all, 0, gain: 1.0)]
     :transistor(transistor) => [
-      flow_across(all, bias, emitter_junction, transistor.forward_gain),
-      flow_across(all, bias, collector_junction, transistor.reverse_gain),
-      transport(transistor, all, bias),
+      flow_across(all, emitter_junction, transistor.forward_gain),
+      flow_across(all, collector_junction, transistor.reverse_gain),
+      transport(transistor, all[emitter_junction], all[collector_junction]),
     ]
   }
 }
 
 // Only one part in `gain` of what a transistor's junction injects flows through the base.
-fn flow_across(all: [Junction], bias: [F64], which: Int, gain: F64) -> Flow {
-  junction = all[which]
+fn flow_across(all: [Biased], which: Int, gain: F64) -> Flow {
+  biased = all[which]
   var slopes = List.filled(all.size, 0.0)
-  slopes[which] = junction.slope(bias[which]) / gain + leakage
-  current = junction.current(bias[which]) / gain + leakage * bias[which]
-  Flow { from: junction.anode, to: junction.cathode, current, slopes }
+  slopes[which] = biased.slope / gain + leakage
+  current = biased.current.over(Wide(gain)).plus(biased.bias.times(Wide(leakage)))
+  Flow { from: biased.junction.anode, to: biased.junction.cathode, current, slopes }
 }
 
 // The current between collector and emitter, by the Ebers-Moll transport model with Early's effect.
-fn transport(transistor: Transistor, all: [Junction], bias: [F64]) -> Flow {
-  (forward, forward_bias) = (all[emitter_junction], bias[emitter_junction])
-  (backward, backward_bias) = (all[collector_junction], bias[collector_junction])
-  net = forward.current(forward_bias) - backward.current(backward_bias)
-  early = 1.0 - backward_bias / transistor.early_voltage
+fn transport(transistor: Transistor, forward: Biased, backward: Biased) -> Flow {
+  net = forward.current.minus(backward.current)
+  loss_per_volt = 1.0 / transistor.early_voltage
+  early = Wide(1.0).minus(backward.bias.times(Wide(loss_per_volt)))
   (from, to) = oriented(transistor, collector, emitter)
   slopes: List<F64> = [
-    forward.slope(forward_bias) * early,
-    -backward.slope(backward_bias) * early - net / transistor.early_voltage,
+    forward.slope * early.float(),
+    -backward.slope * early.float() - net.float() * loss_per_volt,
   ]
-  Flow { from, to, current: net * early, slopes }
+  Flow { from, to, current: net.times(early), slopes }
 }
 
 // How far one pin is above another.
@@ -139,7 +146,7 @@ pub fn Reading.voltage(self, pin: Int, reference: Int) -> F64 {
 // What one of the part's junctions injects, which is negative if it's reverse-biased.
 pub fn Reading.injection(self, which: Int) -> F64 {
   junction = junctions_of(@part)[which]
-  junction.current(@voltage(junction.anode, junction.cathode))
+  junction.current(Wide(@voltage(junction.anode, junction.cathode))).float()
 }
 
 // The power that the part takes in, which is negative if it supplies power.

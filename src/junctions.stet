@@ -1,5 +1,7 @@
 // The p-n junction, which diodes and transistors are made of.
 
+import ./wide { Wide }
+
 // kT/q at 27 °C, which is SPICE's nominal temperature.
 pub const thermal_voltage = 1.380649e-23 * 300.15 / 1.602176634e-19
 
@@ -11,8 +13,11 @@ pub const leakage = 1e-12
 // `scale` volts between them.
 pub data Junction { anode: Int, cathode: Int, saturation_current: F64, scale: F64 }
 
-// Shockley's equation.
-pub fn Junction.current(self, volts: F64) -> F64 { @saturation_current * (volts / @scale).expm1() }
+// Shockley's equation. It's in wide numbers because a saturated transistor's collector current is
+// the small difference of what its two junctions inject.
+pub fn Junction.current(self, volts: Wide) -> Wide {
+  volts.over(Wide(@scale)).expm1().times(Wide(@saturation_current))
+}
 
 pub fn Junction.slope(self, volts: F64) -> F64 {
   @saturation_current * (volts / @scale).exp() / @scale

@@ -1,9 +1,11 @@
 const silicon = Junction { anode: 0, cathode: 1, saturation_current: 1e-14, scale: thermal_voltage }
 
+fn amps_at(volts: F64) -> F64 { silicon.current(Wide(volts)).float() }
+
 test "a silicon junction passes a milliamp at 655 mV" {
-  expect (silicon.current(0.655118) - 1e-3).abs() < 1e-8
-  expect silicon.current(0.0) == 0.0
-  expect silicon.current(-100.0) == -1e-14
+  expect (amps_at(0.655118) - 1e-3).abs() < 1e-8
+  expect amps_at(0.0) == 0.0
+  expect amps_at(-100.0) == -1e-14
 }
 
 test "small steps and steps down are taken in full" {
@@ -13,8 +15,8 @@ test "small steps and steps down are taken in full" {
 }
 
 test "a large rise stops where the junction passes the predicted current" {
-  predicted = silicon.current(0.6) + silicon.slope(0.6) * (12.0 - 0.6)
-  expect (silicon.current(silicon.limit_step(0.6, 12.0)) / predicted - 1.0).abs() < 1e-9
+  predicted = amps_at(0.6) + silicon.slope(0.6) * (12.0 - 0.6)
+  expect (amps_at(silicon.limit_step(0.6, 12.0)) / predicted - 1.0).abs() < 1e-9
 }
 
 test "a rise is never reversed or enlarged" (millivolts: i16, rise: u32) {

@@ -48,13 +48,18 @@ pub fn is_unstable(circuit: Circuit, point: OperatingPoint) -> Bool {
 
 // Moves each junction's bias toward what the node voltages give it. Returns true if any had to stop
 // short.
-fn follow_voltages(edit biases: [List<F64>], circuit: Circuit, voltages: [Wide]) -> Bool {
+fn follow_voltages(edit biases: [List<Wide>], circuit: Circuit, voltages: [Wide]) -> Bool {
   var was_limited = false
   for at, part in circuit.parts {
     proposed = devices.biases(part, voltages)
     for i, junction in devices.junctions_of(part) {
-      biases[at][i] = junction.limit_step(biases[at][i], proposed[i])
-      if biases[at][i] != proposed[i] { was_limited = true }
+      limited = junction.limit_step(biases[at][i].float(), proposed[i].float())
+      if limited == proposed[i].float() {
+        biases[at][i] = proposed[i]
+      } else {
+        biases[at][i] = Wide(limited)
+        was_limited = true
+      }
     }
   }
 
@@ -72,7 +77,7 @@ fn has_settled(before: [Wide], after: [Wide]) -> Bool {
 }
 
 // `biases` says where to take the tangent of each junction of each part.
-fn Tangent.new(circuit: Circuit, voltages: [Wide], biases: [List<F64>]) -> Tangent {
+fn Tangent.new(circuit: Circuit, voltages: [Wide], biases: [List<Wide>]) -> Tangent {
   source_count = circuit.parts.count(part => part.device is :voltage_source(_))
   var tangent = Tangent { system: linear.System(voltages.size + source_count), voltages }
 
@@ -93,20 +98,20 @@ fn Tangent.next_guess(take self, circuit: Circuit) -> Guess? {
 // Two nodes, for a current from the first to the second, or the voltage of the first above it.
 type Pair = (Node, Node)
 
-fn Tangent.add_part(edit self, at: Int, part: Part, bias: [F64]) {
+fn Tangent.add_part(edit self, at: Int, part: Part, bias: [Wide]) {
   ends = (part.pins[0], part.pins[1])
   match part.device {
     :resistor(ohms) => {
-      @add_current(ends, @across(ends).float() / ohms)
+      @add_current(ends, Wide(@across(ends).float() / ohms))
       @add_slope(ends, ends, 1.0 / ohms)
     }
     :voltage_source(volts) => @add_voltage_source(at, ends, volts)
-    :current_source(amps) => @add_current(ends, amps)
+    :current_source(amps) => @add_current(ends, Wide(amps))
     :diode(_) | :transistor(_) => @add_semiconductor(part, bias)
   }
 }
 
-fn Tangent.add_semiconductor(edit self, part: Part, bias: [F64]) {
+fn Tangent.add_semiconductor(edit self, part: Part, bias: [Wide]) {
   controls = devices.junctions_of(part)
     .map(junction => (part.pins[junction.anode], part.pins[junction.cathode]))
   for flow in devices.flows(part, bias) {
@@ -116,7 +121,7 @@ fn Tangent.add_semiconductor(edit self, part: Part, bias: [F64]) {
       @add_slope(path, control, flow.slopes[i])
 
       // If the bias was limited, the tangent runs on from there to the nodes' voltages.
-      @add_current(path, flow.slopes[i] * (@across(control).float() - bias[i]))
+      @add_current(path, Wide(flow.slopes[i] * @across(control).minus(bias[i]).float()))
     }
   }
 }
@@ -133,9 +138,9 @@ fn Tangent.add_voltage_source(edit self, at: Int, ends: Pair, volts: F64) {
   @system.add_to_right_side(unknown, Wide(volts).minus(@across(ends)))
 }
 
-fn Tangent.add_current(edit self, path: Pair, amps: F64) {
-  if path.0 != ground { @system.add_to_right_side(path.0, Wide(-amps)) }
-  if path.1 != ground { @system.add_to_right_side(path.1, Wide(amps)) }
+fn Tangent.add_current(edit self, path: Pair, amps: Wide) {
+  if path.0 != ground { @system.add_to_right_side(path.0, amps.negated()) }
+  if path.1 != ground { @system.add_to_right_side(path.1, amps) }
 }
 
 // The current along `path` rises by `siemens` for each volt across `control`.
