@@ -88,8 +88,8 @@ Proved, for calls that return:
 - A power that's within its rating is never called too high, and one that's a millionth over always
   is, for ratings from 1e-30 to 1e30 W. Working out the power is only tested.
 
-Checked on every run: the currents at each node add up to within 1 pA plus a billionth of the
-largest current in any part on it, and each voltage source has its voltage. It's proved that there's
+Checked on every run: the currents at each node add up to within 1 fA plus a billionth of the
+largest of them, and each voltage source has its voltage. It's proved that there's
 no operating point to report without passing that check. The check's arithmetic is only tested.
 
 Only tested: reading the netlist, the device equations, the warnings, what's printed with which exit

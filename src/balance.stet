@@ -37,15 +37,13 @@ pub fn accept(circuit: Circuit, guess: Guess) -> OperatingPoint? {
   OperatingPoint { voltages: guess.voltages, readings }
 }
 
-// The tolerance is 1 pA, plus a billionth of the largest current in any part on the node. That may
-// be at another pin, since a saturated transistor's collector current is the small difference of
-// two that are as large as its base current, and carries their rounding.
+// The tolerance is 1 fA, which is the least that's printed, plus a billionth of the largest current
+// at the node itself. What a part carries at its other pins mustn't count, since it has no limit.
 fn adds_up(pins: [Pin]) -> Bool {
   currents = pins.map(pin => pin.current)
-  largest = pins.map(pin => pin.part_current).max() else 0.0
-  largest.is_finite()
-    and currents.all(current => current.is_finite())
-    and math.exact_sum(currents).abs() <= 1e-12 + 1e-9 * largest
+  largest = currents.map(current => current.abs()).max() else 0.0
+  currents.all(current => current.is_finite())
+    and math.exact_sum(currents).abs() <= 1e-15 + 1e-9 * largest
 }
 
 fn holds_its_voltage(reading: Reading) -> Bool {

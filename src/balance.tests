@@ -29,9 +29,21 @@ test "infinities and NaNs never balance" {
   expect not accepts("R1 a 0 1e-300", [0.0, 1e300], 0.0)
 }
 
-test "the tolerance is 1 pA plus a billionth" {
-  expect accepts("R1 a 0 1", [0.0, 0.9e-12], 0.0)
-  expect not accepts("R1 a 0 1", [0.0, 1.1e-12], 0.0)
+test "the tolerance is 1 fA plus a billionth" {
+  expect accepts("R1 a 0 1", [0.0, 0.9e-15], 0.0)
+  expect not accepts("R1 a 0 1", [0.0, 1.1e-15], 0.0)
   expect accepts("I1 0 a 1\nR1 a 0 1", [0.0, 1.0 + 0.9e-9], 0.0)
   expect not accepts("I1 0 a 1\nR1 a 0 1", [0.0, 1.0 + 1.1e-9], 0.0)
+}
+
+test "a huge current at a transistor's other pins excuses nothing at its collector" {
+  read = netlist.parse("VB b 0 1.5\nRC c 0 1k\nQ1 c b 0 npn")
+
+  // Here the collector passes next to nothing, so nothing feeds the 18 uA in RC.
+  voltages: List<Wide> = [wide.zero, Wide(1.5), Wide(0.025864925786328753 * 2.0.ln())]
+  pins = devices.measure(read.parts[2], voltages, 0.0).pins
+  expect pins[0].current.abs() < 1e-12 * pins[1].current
+
+  source_currents: List<Wide> = [Wide(-pins[1].current), wide.zero, wide.zero]
+  expect accept(read, Guess { voltages, source_currents }) is none
 }

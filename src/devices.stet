@@ -4,8 +4,8 @@ import ./circuit { Node, Part, Transistor, base, collector, emitter }
 import ./junctions { Junction, leakage, thermal_voltage }
 import ./wide { Wide }
 
-// `current` flows from the node into the part. `part_current` is the largest at any of its pins.
-pub data Pin { node: Node, voltage: Wide, current: F64, part_current: F64 }
+// `current` flows from the node into the part.
+pub data Pin { node: Node, voltage: Wide, current: F64 }
 
 // What meters on a part's pins would show.
 pub data Reading { part: Part, pins: List<Pin> } where pins.size == part.pins.size
@@ -19,12 +19,10 @@ pub fn measure(part: Part, voltages: [Wide], source_current: F64) -> Reading {
     :diode(_) | :transistor(_) => semiconductor_currents(part, voltages)
   }
 
-  part_current = currents.map(current => current.abs()).max() else panic("a part has pins")
   pins = List.filled_by(part.pins.size, i => Pin {
     node: part.pins[i],
     voltage: voltages[part.pins[i]],
     current: currents[i],
-    part_current,
   })
 
   Reading { part, pins }

@@ -149,3 +149,11 @@ test "a netlist can't send control codes to the terminal" with scenarios {
     expect output.contains("[31m") and not output.contains("\u{1b}")
   })
 }
+
+test "no voltage is printed if a collector's current is lost beside its base's" with scenarios {
+  with_tool(() => {
+    failed = run_command("", input: "VCC vcc 0 12\nVB b 0 {each(3, 5)}\nRC vcc c 1k\nQ1 c b 0 npn")
+    expect failed.exit_code == 3 and failed.stdout == ""
+    expect failed.stderr.contains("\nbias: at that point, a junction of Q1 carries ")
+  })
+}

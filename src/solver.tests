@@ -144,10 +144,11 @@ test "a latch that snaps on partway up the ramp is followed to its new state" {
 test "an open collector balances, however hard the base is driven" {
   driven = "V1 e 0 30\nR1 b 0 0.0435\nQ1 c b e pnp bf=50 vaf=60"
   expect (30.0 - voltage_at("c", driven) - thermal * 2.0.ln()).abs() < 1e-3
+  expect solve(netlist.parse(driven)).point.readings[2].pins[0].current.abs() <= 1e-15
 }
 
-test "a saturated collector passes its load's current, beside a base current of up to 78 GA" {
-  base_volts = each(0.8, 1.3, 1.4, 1.5)
+test "a saturated collector passes its load's current, beside a base current of up to 2e19 A" {
+  base_volts = each(0.8, 1.3, 1.4, 1.5, 2.0)
   driven = netlist.parse("VCC vcc 0 12\nVB b 0 {base_volts}\nRC vcc c 1k\nQ1 c b 0 npn")
   readings = solve(driven).point.readings
   expect readings[2].pins[0].current.is_near(11.982e-3, 1e-5)
