@@ -1,0 +1,111 @@
+// Solves random power amplifiers. Their high gain and overall feedback often defeat a direct
+// solution, so these are the circuits that try the ramp.
+
+import random
+import ./textbook { Answer, Bipolar, Element }
+
+// The nodes. "Upper" and "lower" are as drawn with a PNP input pair.
+const upper_rail = 1
+const lower_rail = 2
+const input = 3
+const feedback = 4
+const tail = 5
+const mirror_in = 6
+const mirror_out = 7
+const gain_emitter = 8
+const lower_drive = 9
+const spreader_base = 10
+const upper_drive = 11
+const upper_base = 12
+const lower_base = 13
+const upper_emitter = 14
+const lower_emitter = 15
+const output = 16
+
+// `sign` is -1 for the mirror image, in which NPN and PNP change places and the rails are reversed.
+type Drawing { rng: random.Rng, sign: F64, elements: List<Element> = [] }
+
+fn Drawing.between(edit self, low: F64, high: F64) -> F64 { low * (high / low).pow(@rng.float()) }
+
+fn Drawing.resistor(edit self, from: Int, to: Int, low: F64, high: F64) {
+  ohms = @between(low, high)
+  @elements.push(:resistor(from, to, ohms))
+}
+
+fn Drawing.transistor(edit self, sign: F64, c: Int, b: Int, e: Int) {
+  (gain, early) = (@between(40.0, 400.0), @between(50.0, 200.0))
+  @elements.push(:bipolar(Bipolar { c, b, e, sign: sign * @sign, gain, early }))
+}
+
+// Feeds a node from the upper rail, through a current source or a resistor.
+fn Drawing.feed(edit self, node: Int, rail_volts: F64, amps: F64) {
+  @elements.push(
+    if @rng.chance(0.5) {
+      :pump(upper_rail, node, @sign * amps)
+    } else {
+      :resistor(upper_rail, node, rail_volts / amps)
+    }
+  )
+}
+
+fn random_amplifier(seed: u64) -> List<Element> {
+  var rng = random.new(seed)
+  sign = if rng.chance(0.5) { 1.0 } else { -1.0 }
+  var drawing = Drawing { rng, sign }
+  (npn, pnp) = (1.0, -1.0)
+  volts = drawing.between(12.0, 70.0)
+  drawing.elements = [:supply(upper_rail, sign * volts), :supply(lower_rail, -sign * volts)]
+
+  // A differential pair, loaded by a current mirror.
+  drawing.resistor(input, 0, 1e3, 47e3)
+  drawing.feed(tail, volts, drawing.between(0.5e-3, 5e-3))
+  drawing.transistor(pnp, mirror_out, input, tail)
+  drawing.transistor(pnp, mirror_in, feedback, tail)
+  drawing.transistor(npn, mirror_in, mirror_in, lower_rail)
+  drawing.transistor(npn, mirror_out, mirror_in, lower_rail)
+
+  // The gain stage, with a Vbe multiplier to spread the outputs' bases.
+  drawing.transistor(npn, lower_drive, mirror_out, gain_emitter)
+  drawing.resistor(gain_emitter, lower_rail, 1.0, 100.0)
+  drawing.feed(upper_drive, volts, drawing.between(3e-3, 15e-3))
+  drawing.transistor(npn, upper_drive, spreader_base, lower_drive)
+  drawing.resistor(upper_drive, spreader_base, 2e3, 3.6e3)
+  drawing.resistor(spreader_base, lower_drive, 900.0, 1.1e3)
+
+  // Darlington outputs.
+  drawing.transistor(npn, upper_rail, upper_drive, upper_base)
+  drawing.transistor(pnp, lower_rail, lower_drive, lower_base)
+  drawing.resistor(upper_base, lower_base, 100.0, 1e3)
+  drawing.transistor(npn, upper_rail, upper_base, upper_emitter)
+  drawing.transistor(pnp, lower_rail, lower_base, lower_emitter)
+  drawing.resistor(upper_emitter, output, 0.1, 1.0)
+  drawing.resistor(lower_emitter, output, 0.1, 1.0)
+
+  // The speaker, and the feedback, whose lower leg is left out if it has a capacitor in series.
+  if drawing.rng.chance(0.8) { drawing.resistor(output, 0, 4.0, 16.0) }
+  drawing.resistor(output, feedback, 5e3, 47e3)
+  if drawing.rng.chance(0.5) { drawing.resistor(feedback, 0, 1e3, 5e3) }
+  drawing.elements
+}
+
+fn check_amplifier(seed: u64) -> Answer {
+  answer = textbook.solve_and_check(random_amplifier(seed))
+
+  // The feedback holds the pair's bases together, which it wouldn't with the output at a rail.
+  expect answer.voltages[feedback].is_near(answer.voltages[input], 0.1)
+  answer
+}
+
+test "a power amplifier is solved, and rests where its feedback holds it" (seed: u64) {
+  _ = check_amplifier(seed)
+}
+
+// About a fifth do. If hardly any did, the ramp could break unnoticed.
+test "many of the amplifiers need the ramp" {
+  var ramped = 0
+  for seed in 0..100 {
+    if check_amplifier(u64(seed)).method is :ramped(_) { ramped += 1 }
+  }
+
+  expect ramped >= 10
+}

@@ -1,0 +1,184 @@
+// Checks an answer, and the report that's printed of it, against the textbook's equations, which
+// are written out here without any of the program's code.
+
+import ./balance { OperatingPoint }
+import ./netlist
+import ./report
+import ./solver { Method }
+
+// Every part is rated for this many watts.
+const rating = 0.01
+
+const thermal = 0.025864925786328753
+
+// `sign` is 1 for an NPN, and -1 for a PNP.
+pub data Bipolar { c: Int, b: Int, e: Int, sign: F64, gain: F64, early: F64 }
+
+pub type Element =
+  | supply(node: Int, volts: F64)
+  | resistor(from: Int, to: Int, ohms: F64)
+  | pump(from: Int, to: Int, amps: F64)
+  | diode(from: Int, to: Int)
+  | bipolar(Bipolar)
+
+fn line_for(number: Int, element: Element) -> Text {
+  line = match element {
+    :supply(node, volts) => "V{number} {node} 0 {volts}"
+    :resistor(from, to, ohms) => "R{number} {from} {to} {ohms}"
+    :pump(from, to, amps) => "I{number} {from} {to} {amps}"
+    :diode(from, to) => "D{number} {from} {to} is=1p n=1.5"
+    :bipolar(q) => {
+      polarity = if q.sign > 0.0 { "npn" } else { "pnp" }
+      "Q{number} {q.c} {q.b} {q.e} {polarity} is=3f bf={q.gain} br=2 vaf={q.early}"
+    }
+  }
+
+  "{line} pmax={rating}"
+}
+
+// The current that each pin draws from its node.
+fn drawn(element: Element, v: [F64], supply_current: F64) -> List<(Int, F64)> {
+  (from, to, amps) = match element {
+    :supply(node, _) => (node, 0, supply_current)
+    :resistor(a, b, ohms) => (a, b, (v[a] - v[b]) / ohms)
+    :pump(a, b, pumped) => (a, b, pumped)
+    :diode(a, b) =>
+      (a, b, 1e-12 * (((v[a] - v[b]) / (1.5 * thermal)).exp() - 1.0) + 1e-12 * (v[a] - v[b]))
+    :bipolar(q) => {
+      (vbe, vbc) = (q.sign * (v[q.b] - v[q.e]), q.sign * (v[q.b] - v[q.c]))
+      forward = 3e-15 * ((vbe / thermal).exp() - 1.0)
+      backward = 3e-15 * ((vbc / thermal).exp() - 1.0)
+      ic = (forward - backward) * (1.0 - vbc / q.early) - backward / 2.0 - 1e-12 * vbc
+      ib = forward / q.gain + backward / 2.0 + 1e-12 * (vbe + vbc)
+      return [(q.c, q.sign * ic), (q.b, q.sign * ib), (q.e, -q.sign * (ic + ib))]
+    }
+  }
+
+  [(from, amps), (to, -amps)]
+}
+
+// `voltages` are by the numbers that the elements give their nodes.
+pub data Answer { voltages: List<F64>, method: Method }
+
+// Fails as the solver does if there's no answer.
+pub fn solve_and_check(elements: [Element]) -> Answer {
+  lines = List.filled_by(elements.size, i => line_for(i, elements[i]))
+  read = netlist.parse(lines.join("\n"))
+  solution = solver.solve(read)
+
+  numbers = read.node_names.map(name => name.to_int() else panic("nodes are named by number"))
+  var voltages = List.filled(numbers.size, 0.0)
+  for node, number in numbers { voltages[number] = solution.point.voltages[node].float() }
+
+  check_equations(elements, voltages, solution.point)
+  names = lines.map(line => "{line.cut(' ').0}")
+  check_report(elements, names, voltages, report.results(read, solution))
+  Answer { voltages, method: solution.method }
+}
+
+fn check_equations(elements: [Element], voltages: [F64], point: OperatingPoint) {
+  // `largest` takes in a part's other pins, since the plain floats here carry their rounding.
+  var net = List.filled(voltages.size, 0.0), largest = List.filled(voltages.size, 0.0)
+  for at, element in elements {
+    if element is :supply(node, volts) { expect (voltages[node] - volts).abs() <= 1e-12 }
+
+    reading = point.readings[at]
+    var power = 0.0, scale = 0.0
+    pins = drawn(element, voltages, reading.pins[0].current)
+    for (node, amps) in pins {
+      net[node] += amps
+      for (other, _) in pins { largest[other] = max(largest[other], amps.abs()) }
+      power += voltages[node] * amps
+      scale += voltages[node].abs() * (1e-12 + 1e-9 * amps.abs())
+    }
+
+    expect (reading.power() - power).abs() <= scale + 1e-24
+  }
+
+  for node in 0..voltages.size { expect net[node].abs() <= 1e-12 + 1e-9 * largest[node] }
+}
+
+// Each row of the table whose heading begins with `title`, by its first word.
+fn printed_table(printed: Str, title: Str) -> Map<Text, List<Text>> {
+  var rows = Map<Text, List<Text>>()
+  for section in printed.split_text("\n\n") {
+    if not section.starts_with(title) { continue }
+    for line in section.lines()[1..] {
+      words = line.words().map(word => "{word}")
+      expect not rows.has(words[0])
+      rows[words[0]] = words[1..]
+    }
+  }
+
+  rows
+}
+
+// The amount that's printed as two of a row's words, such as 1.50000 mA.
+fn amount(row: [Text], at: Int) -> F64 {
+  number = row[at].to_float() else panic("{row[at]} isn't a number")
+  if row[at + 1].size == 1 { return number }
+  rank = "fpnum kMGT".find(row[at + 1][0]) else panic("{row[at + 1]} has no known prefix")
+  number * 1e3.powi(rank - 5)
+}
+
+fn is_printed_as(exact: F64, printed: F64, slack: F64) -> Bool {
+  printed.is_near(exact, 5.1e-6 * exact.abs() + slack)
+}
+
+fn check_report(elements: [Element], names: [Text], v: [F64], printed: Str) {
+  nodes = printed_table(printed, "Node")
+  expect nodes.size == v.size - 1
+  for node in 1..v.size {
+    expect is_printed_as(v[node], amount(nodes["{node}"], 0), 1e-12)
+  }
+
+  (parts, transistors) = (printed_table(printed, "Part"), printed_table(printed, "Transistor"))
+  overloads = printed_table(printed, "Over its rating")
+  expect parts.size + transistors.size == elements.size
+  expect overloads.all((name, _) => names.has(name))
+
+  var currents = List.filled(v.size, List<F64>())
+  for at, element in elements {
+    row = if element is :bipolar(_) { transistors[names[at]] } else { parts[names[at]] }
+    if element is :bipolar(q) {
+      expect row[0] == region(q, v)
+      slack = 1e-12 + 1e-15 * v[q.e].abs()
+      expect is_printed_as(v[q.b] - v[q.e], amount(row, 1), slack)
+      expect is_printed_as(v[q.c] - v[q.e], amount(row, 3), slack)
+      for (node, column) in [(q.b, 5), (q.c, 7), (q.e, 9)] {
+        currents[node].push(amount(row, column))
+      }
+    } else {
+      pins = drawn(element, v, 0.0)
+      (from, to) = (pins[0].0, pins[1].0)
+      expect is_printed_as(v[from] - v[to], amount(row, 0), 1e-12 + 1e-15 * v[to].abs())
+      currents[from].push(amount(row, 2))
+      currents[to].push(-amount(row, 2))
+    }
+
+    // Six digits can't tell which side of its rating a power is, if it's printed as just that.
+    power = amount(row, row.size - 2)
+    if not power.is_near(rating, 1e-9) { expect overloads.has(names[at]) == (power > rating) }
+  }
+
+  // Someone who adds up a node's printed currents is left with no more than their rounding.
+  for at_node in currents {
+    var net = 0.0, rounding = 1e-15
+    for amps in at_node {
+      net += amps
+      rounding += 1e-15 + 5.1e-6 * amps.abs()
+    }
+
+    expect net.abs() <= rounding
+  }
+}
+
+fn region(q: Bipolar, v: [F64]) -> Str {
+  threshold = thermal * (100e-9 / 3e-15 + 1.0).ln()
+  is_collector_on = q.sign * (v[q.b] - v[q.c]) >= threshold
+  if q.sign * (v[q.b] - v[q.e]) >= threshold {
+    if is_collector_on { "saturation" } else { "active" }
+  } else {
+    if is_collector_on { "reverse-active" } else { "cutoff" }
+  }
+}
