@@ -19,10 +19,27 @@ type Tangent {
 
 // Iterates from the given node voltages. Returns none if they don't settle into a balance.
 pub fn solve(circuit: Circuit, start: [Wide]) -> OperatingPoint? {
-  var voltages = copy start
-  var biases = circuit.parts.map(part => devices.biases(part, start))
+  iterate(circuit, start, circuit.parts.map(part => devices.biases(part, start)))
+}
+
+// The same, but the first tangent has both junctions on in each transistor that has either on.
+pub fn solve_from_saturation(circuit: Circuit, start: [Wide]) -> OperatingPoint? {
+  biases = circuit.parts.map(part => {
+    own = devices.biases(part, start)
+    highest = own.max_by(bias => bias.float()) else return own
+    List.filled(own.size, highest)
+  })
+
+  iterate(circuit, start, biases)
+}
+
+fn iterate(
+  circuit: Circuit,
+  start: [Wide],
+  take first_biases: List<List<Wide>>,
+) -> OperatingPoint? {
+  var voltages = copy start, biases = first_biases, was_limited = false
   for _ in 0..max_iterations {
-    was_limited = follow_voltages(edit biases, circuit, voltages)
     guess = try Tangent(circuit, voltages, biases).next_guess(circuit)
     if not was_limited
         and has_settled(voltages, guess.voltages)
@@ -31,6 +48,7 @@ pub fn solve(circuit: Circuit, start: [Wide]) -> OperatingPoint? {
     }
 
     voltages = guess.voltages
+    was_limited = follow_voltages(edit biases, circuit, voltages)
   }
 
   none

@@ -1,9 +1,27 @@
 // Solves random circuits, and checks each answer against the textbook.
 
 import random
+import ./solver
 import ./textbook { Bipolar, Element }
 
 fn random_ohms(edit rng: random.Rng) -> F64 { 10.0.pow(1.0 + 5.0 * rng.float()).round() }
+
+// Each of the part's junctions has one end at `inner`.
+fn random_part(edit rng: random.Rng, from: Int, inner: Int, to: Int) -> Element {
+  match rng.below(8) {
+    0 => :pump(from, inner, 1e-4)
+    1 => :diode(inner, to)
+    2 => :diode(from, inner)
+    else => :bipolar(Bipolar {
+      c: from,
+      b: inner,
+      e: to,
+      sign: if rng.chance(0.5) { 1.0 } else { -1.0 },
+      gain: F64(rng.between(20, 500)),
+      early: F64(rng.between(20, 200)),
+    })
+  }
+}
 
 // Nodes 1 and 2 are the supplies. Every node has a path to ground, and every junction a resistor in
 // series, so there's always an answer.
@@ -17,19 +35,7 @@ fn random_circuit(edit rng: random.Rng) -> List<Element> {
   for inner in main_nodes..main_nodes + rng.between(1, 16) {
     (from, to) = (rng.below(main_nodes), rng.below(main_nodes))
     elements.push(:resistor(inner, rng.below(main_nodes), random_ohms(edit rng)))
-    elements.push(match rng.below(8) {
-      0 => :pump(from, inner, 1e-4)
-      1 => :diode(inner, to)
-      2 => :diode(from, inner)
-      else => :bipolar(Bipolar {
-        c: from,
-        b: inner,
-        e: to,
-        sign: if rng.chance(0.5) { 1.0 } else { -1.0 },
-        gain: F64(rng.between(20, 500)),
-        early: F64(rng.between(20, 200)),
-      })
-    })
+    elements.push(random_part(edit rng, from, inner, to))
   }
 
   elements
@@ -43,3 +49,40 @@ fn check_circuit(seed: u64) {
 test "a random circuit is solved, and obeys the textbook" (seed: u64) { check_circuit(seed) }
 
 test "a transistor with 5 A in its base and 185 uA in its collector" { check_circuit(793502) }
+
+// Here the junctions go straight between any nodes, with no resistor of their own. If `is_stiff`,
+// that includes the supplies' nodes, and otherwise each supply is behind a resistor.
+fn bare_circuit(seed: u64, is_stiff: Bool) -> List<Element> {
+  var rng = random.new(seed)
+  var elements: List<Element> = [:supply(1, F64(rng.between(1, 600)) / 10.0), :supply(2, -5.0)]
+  node_count = rng.between(5, 12)
+  for node in 3..node_count {
+    from = if node <= 4 { node - 2 } else { rng.below(node) }
+    elements.push(:resistor(node, from, random_ohms(edit rng) / 100.0))
+  }
+
+  nodes = List.filled_by(node_count, node => node).filter(node => is_stiff or node is not 1 | 2)
+  for _ in 0..rng.between(1, 8) {
+    (a, b, c) = (rng.below(nodes.size), rng.below(nodes.size), rng.below(nodes.size))
+    elements.push(random_part(edit rng, nodes[a], nodes[b], nodes[c]))
+  }
+
+  elements
+}
+
+test "junctions needn't have resistors, if the supplies do" (seed: u64) {
+  _ = textbook.solve_and_check(bare_circuit(seed, is_stiff: false))
+}
+
+// There may be no answer that a float can hold. But the answers that there are have currents of any
+// size, which try the tolerance as no sensible circuit does.
+test "with junctions across the supplies, any answer that's printed is right" (seed: u64) {
+  _ = textbook.solve_and_check(bare_circuit(seed, is_stiff: true)) catch solver.NoBalance(_) {
+    return
+  }
+}
+
+test "a latch with nothing between its transistors is followed to its new state" {
+  seed = each(17398, 149481, 255799, 255935, 317137, 322805, 455727, 708001, 724345)
+  _ = textbook.solve_and_check(bare_circuit(u64(seed), is_stiff: false))
+}

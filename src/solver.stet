@@ -74,7 +74,10 @@ fn settle(circuit: Circuit, start: [Wide]) -> OperatingPoint? {
 
     // By now the tethers conduct far less than a junction leaks, and can come off.
     if ohms > 1e15 { return newton.solve(circuit, voltages) }
-    if ohms < 1e-9 { break }
+
+    // The capacitors are discharging through a latch, with nothing to limit the current. That's too
+    // fast to follow, but it can only end with the latch's transistors saturated.
+    if ohms < 1e-9 { return newton.solve_from_saturation(circuit, voltages) }
   }
 
   none

@@ -141,6 +141,18 @@ test "a latch that snaps on partway up the ramp is followed to its new state" {
   expect settled >= 5
 }
 
+test "a thyristor that breaks over is followed, though only its load limits its current" {
+  thyristor = """
+    V1 top 0 53.2
+    R1 top anode 30.7
+    R2 top n 0.91
+    R3 n p 3.19k
+    Q1 p n anode pnp is=3f bf=49 br=2 vaf=190
+    Q2 n p 0 npn is=3f bf=352 br=2 vaf=52
+    """
+  expect 0.5 < voltage_at("anode", thyristor) < 2.0
+}
+
 test "an open collector balances, however hard the base is driven" {
   driven = "V1 e 0 30\nR1 b 0 0.0435\nQ1 c b e pnp bf=50 vaf=60"
   expect (30.0 - voltage_at("c", driven) - thermal * 2.0.ln()).abs() < 1e-3
