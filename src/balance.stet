@@ -18,14 +18,48 @@ pub fn Guess.all_zero(circuit: Circuit) -> Guess {
 }
 
 pub type OperatingPoint { pub readonly voltages: List<Wide>, pub readonly readings: List<Reading> }
-  // The currents balance at every node, and each voltage source has its voltage.
+  // The currents balance at every node.
   claim every node in 0..@voltages.size {
-    adds_up(all_pins(@readings).filter(pin => pin.node == node))
+    is_balanced(currents_at(@readings, node), math.exact_sum(currents_at(@readings, node)))
   }
-  claim every reading in @readings { holds_its_voltage(reading) }
+  // Whatever flows elsewhere, a node whose own currents are under an amp never loses 2 nA.
+  claim every node in 0..@voltages.size {
+    if currents_at(@readings, node).all(current => current.abs() < 1.0) {
+      math.exact_sum(currents_at(@readings, node)).abs() < 2e-9
+    }
+  }
+  // Ground and each voltage source have their voltages.
+  claim @voltages.size > ground and @voltages[ground].float() == 0.0
+  claim every reading in @readings {
+    if reading.part.device is :voltage_source(volts) {
+      (reading.voltage(0, 1) - volts).abs() <= 1e-12 + 1e-9 * volts.abs()
+    }
+  }
+
+fn currents_at(readings: [Reading], node: Int) -> List<F64> {
+  all_pins(readings).filter(pin => pin.node == node).map(pin => pin.current)
+}
+
+// The tolerance as NOTES.md gives it. Keep this apart from `adds_up`, which it's there to check.
+spec fn is_balanced(currents: [F64], net: F64) -> Bool {
+  all_finite = every current in currents { current.is_finite() }
+  is_small = any current in currents { net.abs() <= 1e-15 + 1e-9 * current.abs() }
+  all_finite and (is_small or currents.size == 0)
+}
+
+// Whether the point has a voltage for each of this circuit's nodes and a reading for each of its
+// parts, which was taken at those voltages, and nothing else.
+pub spec fn is_point_of(point: OperatingPoint, circuit: Circuit) -> Bool {
+  point.voltages.size == circuit.node_names.size
+    and point.readings.size == circuit.parts.size
+    and every at, reading in point.readings {
+      identical(reading.part, circuit.parts[at]) and devices.is_taken_at(reading, point.voltages)
+    }
+}
 
 pub fn accept(circuit: Circuit, guess: Guess) -> OperatingPoint? {
   require guess.voltages.size == circuit.node_names.size
+  claim if result is some(point) { is_point_of(point, circuit) }
 
   readings = List.filled_by(
     circuit.parts.size,
@@ -33,14 +67,18 @@ pub fn accept(circuit: Circuit, guess: Guess) -> OperatingPoint? {
   )
   if guess.voltages[ground].float() != 0.0 { return none }
   if not readings.all(holds_its_voltage) { return none }
-  if not pins_by_node(all_pins(readings), guess.voltages.size).all(adds_up) { return none }
+  if not currents_by_node(all_pins(readings), guess.voltages.size).all(adds_up) { return none }
   OperatingPoint { voltages: guess.voltages, readings }
 }
 
 // The tolerance is 1 fA, which is the least that's printed, plus a billionth of the largest current
 // at the node itself. What a part carries at its other pins mustn't count, since it has no limit.
-fn adds_up(pins: [Pin]) -> Bool {
-  currents = pins.map(pin => pin.current)
+fn adds_up(currents: [F64]) -> Bool {
+  claim if result { is_balanced(currents, math.exact_sum(currents)) }
+  claim if result and currents.all(current => current.abs() < 1.0) {
+    math.exact_sum(currents).abs() < 2e-9
+  }
+
   largest = currents.map(current => current.abs()).max() else 0.0
   currents.all(current => current.is_finite())
     and math.exact_sum(currents).abs() <= 1e-15 + 1e-9 * largest
@@ -53,14 +91,14 @@ fn holds_its_voltage(reading: Reading) -> Bool {
 
 fn all_pins(readings: [Reading]) -> List<Pin> { readings.flat_map(reading => reading.pins) }
 
-fn pins_by_node(pins: [Pin], node_count: Size) -> List<List<Pin>> {
+fn currents_by_node(pins: [Pin], node_count: Size) -> List<List<F64>> {
   claim result.size == node_count
   claim every node in 0..node_count {
-    identical(result[node], pins.filter(pin => pin.node == node))
+    identical(result[node], pins.filter(pin => pin.node == node).map(pin => pin.current))
   }
 
-  var groups = List.filled(node_count, List<Pin>())
-  for placed in pins { groups[placed.node].push(placed) }
+  var groups = List.filled(node_count, List<F64>())
+  for placed in pins { groups[placed.node].push(placed.current) }
 
   groups
 }

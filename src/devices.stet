@@ -10,8 +10,35 @@ pub data Pin { node: Node, voltage: Wide, current: F64 }
 // What meters on a part's pins would show.
 pub data Reading { part: Part, pins: List<Pin> } where pins.size == part.pins.size
 
+// Whether each pin is on its node, has that node's voltage, and passes the current that the part's
+// law gives for those voltages.
+pub spec fn is_taken_at(reading: Reading, voltages: [Wide]) -> Bool {
+  is_wired = every i, pin in reading.pins {
+    pin.node == reading.part.pins[i]
+      and 0 <= pin.node < voltages.size
+      and identical(pin.voltage, voltages[pin.node])
+  }
+
+  is_wired and obeys_its_law(reading, voltages)
+}
+
+spec fn obeys_its_law(reading: Reading, voltages: [Wide]) -> Bool {
+  (first, second) = (reading.pins[0].current, reading.pins[1].current)
+  match reading.part.device {
+    :resistor(ohms) => identical(first, reading.voltage(0, 1) / ohms) and identical(second, -first)
+    :voltage_source(_) => identical(second, -first)
+    :current_source(amps) => identical(first, amps) and identical(second, -amps)
+    :diode(_) | :transistor(_) => identical(
+      reading.pins.map(pin => pin.current),
+      semiconductor_currents(reading.part, voltages),
+    )
+  }
+}
+
 // `source_current` matters only for a voltage source, whose current its voltage doesn't fix.
 pub fn measure(part: Part, voltages: [Wide], source_current: F64) -> Reading {
+  claim identical(result.part, part) and is_taken_at(result, voltages)
+
   currents = match part.device {
     :resistor(ohms) => in_and_out(between(part, 0, 1, voltages).float() / ohms)
     :voltage_source(_) => in_and_out(source_current)

@@ -27,6 +27,9 @@ const smallest_stride = 1e-6
 const max_attempts = 500
 
 pub fn solve(circuit: Circuit) -> Solution {
+  // The answer is for the circuit as it was listed: at full supplies, and with no tethers.
+  claim if succeeds { balance.is_point_of(result.point, circuit) }
+
   floating = grounding.floating_nodes(circuit)
   source_loop = source_loops.find(circuit)
   if floating.size > 0 or source_loop is not none { fail BadWiring { floating, source_loop } }
@@ -38,11 +41,14 @@ pub fn solve(circuit: Circuit) -> Solution {
 // Eases the supplies up from zero, where every voltage is zero, and starts each step from the
 // answer to the one before. The stride grows after a success, and shrinks after a failure.
 fn ramp(circuit: Circuit) -> Solution {
+  claim if succeeds { balance.is_point_of(result.point, circuit) }
+
   var voltages = Guess.all_zero(circuit).voltages, readings = List<Reading>()
   var reached = 0.0, stride = first_stride, steps = 0
   for _ in 0..max_attempts {
     target = min(reached + stride, 1.0)
-    if newton.solve(circuit.with_supplies_at(target), voltages) is some(point) {
+    stage = if target == 1.0 { circuit } else { circuit.with_supplies_at(target) }
+    if newton.solve(stage, voltages) is some(point) {
       steps += 1
       if target == 1.0 { return Solution { point, method: :ramped(steps) } }
       voltages = point.voltages
@@ -63,6 +69,8 @@ fn ramp(circuit: Circuit) -> Solution {
 // follows the snap through time, as if each node had a capacitor to ground. Over one time step,
 // that acts as a resistor to the node's previous voltage, and a longer step as a larger one.
 fn settle(circuit: Circuit, start: [Wide]) -> OperatingPoint? {
+  claim if result is some(point) { balance.is_point_of(point, circuit) }
+
   var voltages = copy start, ohms = 1.0
   for _ in 0..max_attempts {
     if newton.solve(tethered(circuit, voltages, ohms), voltages) is some(point) {
