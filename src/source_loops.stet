@@ -1,5 +1,7 @@
 // Finds a loop of voltage sources, around which any current could flow, or none could.
 
+part source_loops_proofs
+
 import ./circuit { Circuit, Node, Part }
 
 // `sources[i]` is the position of the part that leads from `nodes[i]` to the next node.
@@ -29,14 +31,30 @@ spec fn is_loop(parts: [Part], ring: Loop) -> Bool {
     }
 }
 
+pub spec fn has_loop(parts: [Part]) -> Bool {
+  any ring: Loop { is_loop(parts, ring) }
+}
+
+// Whether these sources, in some order, make one loop that visits no node twice.
+pub spec fn form_a_loop(parts: [Part], sources: [Int]) -> Bool {
+  any ring: Loop {
+    is_loop(parts, ring) and has_no_repeats(ring.nodes) and is_permutation(sources, ring.sources)
+  }
+}
+
+spec fn has_no_repeats(items: [Int]) -> Bool {
+  every i in 0..items.size {
+    every j in 0..i { items[i] != items[j] }
+  }
+}
+
 // Where a node hangs in a forest that spans the voltage sources. A root has no source.
 data Place { depth: Int = 0, source: Int? = none }
 
 // Returns the positions of the sources in one loop, in the order that they were listed.
 pub fn find(circuit: Circuit) -> List<Int>? {
-  claim if result is none {
-    every ring: Loop { not is_loop(circuit.parts, ring) }
-  }
+  claim (result is not none) == has_loop(circuit.parts)
+  claim if result is some(sources) { form_a_loop(circuit.parts, sources) }
 
   places = span_forest(circuit)
   for at, part in circuit.parts {
@@ -66,20 +84,35 @@ fn other_end(source: Part, node: Node) -> Node {
 
 fn span_forest(circuit: Circuit) -> List<Place> {
   claim result.size == circuit.node_names.size
+  claim is_forest(circuit.parts, result)
 
   node_count = circuit.node_names.size
   var sources_at = List.filled(node_count, List<Int>())
   for at, part in circuit.parts {
+    invariant are_sources_at_their_nodes(circuit.parts, sources_at)
+
     if part.device is not :voltage_source(_) { continue }
-    for pin in part.pins { sources_at[pin].push(at) }
+    for pin in part.pins {
+      invariant are_sources_at_their_nodes(circuit.parts, sources_at)
+
+      sources_at[pin].push(at)
+    }
   }
 
   var places = List.filled(node_count, Place {}), seen = Set<Node>()
   for root in 0..node_count {
+    invariant is_forest(circuit.parts, places) and hangs_within(circuit.parts, places, seen)
+
     if not seen.add(root) { continue }
     var pending: List<Node> = [root]
     while pending.pop() is some(node) {
+      invariant is_forest(circuit.parts, places) and hangs_within(circuit.parts, places, seen)
+      invariant every waiting in pending { seen.has(waiting) }
+
       for source in sources_at[node] {
+        invariant is_forest(circuit.parts, places) and hangs_within(circuit.parts, places, seen)
+        invariant seen.has(node) and every waiting in pending { seen.has(waiting) }
+
         next = other_end(circuit.parts[source], node)
         if not seen.add(next) { continue }
         places[next] = Place { depth: places[node].depth + 1, source }
@@ -93,40 +126,30 @@ fn span_forest(circuit: Circuit) -> List<Place> {
 
 // Climbs the forest from both ends of the closing source until they meet.
 fn trace_loop(parts: [Part], places: [Place], closing: Int) -> List<Int> {
+  proved require is_forest(parts, places), is_left_out(parts, places, closing)
+  proved require every pin in parts[closing].pins { 0 <= pin < places.size }
+  claim form_a_loop(parts, result)
+
   var sources: List<Int> = [closing]
   var a = parts[closing].pins[0], b = parts[closing].pins[1]
+  spec var chain = Chain { nodes: [b, a], sources: [closing] }
   while a != b {
-    if places[a].depth < places[b].depth { swap(edit a, edit b) }
+    invariant is_climb(parts, places, chain, a, b)
+    invariant is_permutation(sources, chain.sources)
+
+    if places[a].depth < places[b].depth {
+      proof turning_keeps_a_climb(parts, places, chain, a, b)
+      spec chain = turned(chain)
+      swap(edit a, edit b)
+    }
+
     source = places[a].source else panic("a source's two ends are in the same tree")
+    proof a_step_up_keeps_a_climb(parts, places, chain, a, b, source)
     sources.push(source)
     a = other_end(parts[source], a)
+    spec chain = Chain { nodes: chain.nodes + [a], sources: chain.sources + [source] }
   }
 
+  proof a_climb_that_meets_is_a_loop(parts, places, chain, a, sources.sorted())
   sources.sorted()
-}
-
-// A loop's deepest node would have to hang from both of the loop's sources that touch it.
-proof fn forest_has_no_loop(circuit: Circuit, places: [Place], ring: Loop) {
-  require places.size == circuit.node_names.size
-  require every at, part in circuit.parts { not closes_loop(places, at, part) }
-  claim not is_loop(circuit.parts, ring)
-
-  if not is_loop(circuit.parts, ring) { return }
-  deepest = deepest_of(places, ring.nodes)
-  previous = if deepest == 0 { ring.nodes.size - 1 } else { deepest - 1 }
-
-  // These two can't both hold, since a loop's sources are all different.
-  prove places[ring.nodes[deepest]].source == ring.sources[deepest]
-  prove places[ring.nodes[deepest]].source == ring.sources[previous]
-}
-
-spec fn deepest_of(places: [Place], nodes: [Int]) -> Int {
-  require nodes.size > 0, every node in nodes { 0 <= node < places.size }
-  claim 0 <= result < nodes.size
-  claim every node in nodes { places[node].depth <= places[nodes[result]].depth }
-
-  last = nodes.size - 1
-  if last == 0 { return 0 }
-  before = deepest_of(places, nodes[..last])
-  if places[nodes[last]].depth > places[nodes[before]].depth { last } else { before }
 }
