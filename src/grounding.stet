@@ -25,10 +25,12 @@ spec fn has_path_to_ground(parts: [Part], node: Int) -> Bool {
   any route: Route { is_path(parts, route, node) }
 }
 
+pub spec fn is_floating(circuit: Circuit, node: Int) -> Bool {
+  0 <= node < circuit.node_names.size and not has_path_to_ground(circuit.parts, node)
+}
+
 pub fn floating_nodes(circuit: Circuit) -> List<Node> {
-  claim every node in 0..circuit.node_names.size {
-    result.has(node) == not has_path_to_ground(circuit.parts, node)
-  }
+  claim every node: Int { result.has(node) == is_floating(circuit, node) }
 
   grounded = grounded_nodes(circuit)
   var floating = List<Node>()

@@ -26,7 +26,24 @@ const smallest_stride = 1e-6
 // Neither the ramp nor the settling after it tries more steps than this.
 const max_attempts = 500
 
+spec fn is_badly_wired(circuit: Circuit) -> Bool {
+  source_loops.has_loop(circuit.parts)
+    or any node in 0..circuit.node_names.size { grounding.is_floating(circuit, node) }
+}
+
 pub fn solve(circuit: Circuit) -> Solution {
+  // Exactly the badly wired circuits are refused, and the refusal names what's at fault.
+  claim (fails BadWiring) == is_badly_wired(circuit)
+  claim if fails BadWiring(wiring) {
+    every node: Int {
+      wiring.floating.has(node) == grounding.is_floating(circuit, node)
+    }
+      and match wiring.source_loop {
+        some(sources) => source_loops.form_a_loop(circuit.parts, sources)
+        none => not source_loops.has_loop(circuit.parts)
+      }
+  }
+
   // The answer is for the circuit as it was listed: at full supplies, and with no tethers.
   claim if succeeds { balance.is_point_of(result.point, circuit) }
 
