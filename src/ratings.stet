@@ -19,11 +19,34 @@ fn is_over(power: F64, rating: F64) -> Bool {
 fn overload(reading: Reading) -> Overload? {
   claim (result is not none)
     == (reading.part.rating is some(rating) and is_over(reading.power(), rating))
-  claim if result is some(found) { found.name == reading.part.name }
+  claim if result is some(found) { describes(found, reading) }
 
   rating = try reading.part.rating
   power = reading.power()
   if is_over(power, rating) { Overload { name: reading.part.name, power, rating } } else { none }
 }
 
-pub fn overloads(readings: [Reading]) -> List<Overload> { readings.filter_map(overload) }
+spec fn describes(found: Overload, reading: Reading) -> Bool {
+  found.name == reading.part.name
+    and identical(found.power, reading.power())
+    and reading.part.rating is some(rating)
+    and identical(found.rating, rating)
+}
+
+pub fn overloads(readings: [Reading]) -> List<Overload> {
+  // Every part that's a millionth over its rating is listed.
+  claim every reading in readings {
+    if reading.part.rating is some(rating)
+        and 1e-30 <= rating <= 1e30
+        and reading.power() >= rating * 1.000001 {
+      any found in result { describes(found, reading) }
+    }
+  }
+
+  // All that's listed is a part that's over its rating, with its own power and rating.
+  claim every found in result {
+    found.power > found.rating and any reading in readings { describes(found, reading) }
+  }
+
+  readings.filter_map(overload)
+}

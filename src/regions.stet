@@ -45,6 +45,12 @@ fn classify(emitter_amps: F64, collector_amps: F64) -> Region {
 // Returns none for a part that isn't a transistor.
 pub fn region_of(reading: Reading) -> Region? {
   claim (result is not none) == (reading.part.device is :transistor(_))
+  claim if result is some(found) {
+    every region: Region {
+      is_in(region, reading.injection(emitter_junction), reading.injection(collector_junction))
+        == (region == found)
+    }
+  }
 
   if reading.part.device is not :transistor(_) { return none }
   classify(reading.injection(emitter_junction), reading.injection(collector_junction))
