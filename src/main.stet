@@ -5,11 +5,26 @@
 import cli
 import io
 import printf
+import ./balance
 import ./circuit { Circuit }
 import ./netlist
 import ./ratings
 import ./report
 import ./solver { BadWiring, NoBalance }
+
+// Apart from --help, all that goes to standard output is the report of a steady state of the
+// circuit that was read.
+claim before io.write_stdout(printed) {
+  any report.results(_, _) returned text { printed == text.bytes }
+}
+
+claim before report.results(reported, solution) {
+  any netlist.parse(_) returned listed {
+    identical(reported, listed) and balance.is_point_of(solution.point, listed)
+  }
+}
+
+claim never uses Stdout except [io.write_stdout, cli.read, cli.report]
 
 // Finds the steady voltages and currents in a circuit. Reads the netlist from FILE, or from
 // standard input.
@@ -41,6 +56,17 @@ fn read_circuit(file: cli.FileOrDash?) -> Circuit {
 }
 
 fn run(options: Options) -> Exit {
+  // It succeeds only once the report is out, and the exit code says whether that lists an overload.
+  claim if succeeds {
+    io.write_stdout returned _ and result is :solved | :overloaded
+  }
+
+  claim if succeeds {
+    any solver.solve(_) returned solution {
+      (result == :solved) == ratings.overloads(solution.point.readings).is_empty()
+    }
+  }
+
   listed = read_circuit(options.file)
   solution = solver.solve(listed) catch e {
     fail match e {
