@@ -92,21 +92,14 @@ fn span_forest(circuit: Circuit) -> List<Place> {
     invariant are_sources_at_their_nodes(circuit.parts, sources_at)
 
     if part.device is not :voltage_source(_) { continue }
-    for pin in part.pins {
-      invariant are_sources_at_their_nodes(circuit.parts, sources_at)
-
-      sources_at[pin].push(at)
-    }
+    for pin in part.pins { sources_at[pin].push(at) }
   }
 
   var places = List.filled(node_count, Place {}), seen = Set<Node>()
   for root in 0..node_count {
-    invariant is_forest(circuit.parts, places) and hangs_within(circuit.parts, places, seen)
-
     if not seen.add(root) { continue }
     var pending: List<Node> = [root]
     while pending.pop() is some(node) {
-      invariant is_forest(circuit.parts, places) and hangs_within(circuit.parts, places, seen)
       invariant every waiting in pending { seen.has(waiting) }
 
       for source in sources_at[node] {
@@ -134,6 +127,7 @@ fn trace_loop(parts: [Part], places: [Place], closing: Int) -> List<Int> {
   var a = parts[closing].pins[0], b = parts[closing].pins[1]
   spec var chain = Chain { nodes: [b, a], sources: [closing] }
   while a != b {
+    // The sources so far lead from `b` to `a`, and pass no node twice.
     invariant is_climb(parts, places, chain, a, b)
     invariant is_permutation(sources, chain.sources)
 

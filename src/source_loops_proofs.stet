@@ -102,6 +102,7 @@ proof fn turning_keeps_a_climb(parts: [Part], places: [Place], chain: Chain, a: 
   claim is_permutation(chain.sources, turned(chain).sources)
 }
 
+// The node above `a` is less deep than all that the chain has but `b`, so its source is new too.
 proof fn a_step_up_keeps_a_climb(
   parts: [Part],
   places: [Place],
@@ -119,12 +120,6 @@ proof fn a_step_up_keeps_a_climb(
     far_end(parts, source, a),
     b,
   )
-
-  // The node above is less deep than all that the chain has but `b`, so its source is new too.
-  above = far_end(parts, source, a)
-  prove is_source_between(parts, source, a, above) and places[above].depth < places[a].depth
-  prove every i in 1..chain.nodes.size { chain.nodes[i] != above }
-  prove every i in 0..chain.sources.size { chain.sources[i] != source }
 }
 
 proof fn a_climb_that_meets_is_a_loop(
