@@ -16,6 +16,10 @@ pub data Junction { anode: Int, cathode: Int, saturation_current: F64, scale: F6
 // Shockley's equation. It's in wide numbers because a saturated transistor's collector current is
 // the small difference of what its two junctions inject.
 pub fn Junction.current(self, volts: Wide) -> Wide {
+  // A plain float is much quicker, and below 10 mA its rounding is well under the tolerance's 1 fA.
+  estimate = @saturation_current * (volts.float() / @scale).expm1()
+  if estimate.abs() < 10e-3 { return Wide(estimate) }
+
   volts.over(Wide(@scale)).expm1().times(Wide(@saturation_current))
 }
 

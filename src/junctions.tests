@@ -24,3 +24,10 @@ test "a rise is never reversed or enlarged" (millivolts: i16, rise: u32) {
   proposed = previous + F64(rise) / 1e3
   expect previous <= silicon.limit_step(previous, proposed) <= proposed
 }
+
+test "a current is right to a fifth of a femtoamp, however large it is" (step: u16) {
+  junction = Junction { ..silicon, saturation_current: each(1e-25, 1e-14, 1e-6) }
+  volts = Wide(F64(step)).over(Wide(4e4))
+  exact = volts.over(Wide(thermal_voltage)).expm1().times(Wide(junction.saturation_current))
+  expect junction.current(volts).minus(exact).float().abs() <= 0.2e-15
+}
