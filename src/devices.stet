@@ -79,8 +79,8 @@ pub fn junctions_of(part: Part) -> List<Junction> {
       },
     ]
     :transistor(transistor) => [
-      base_junction(transistor, emitter),
-      base_junction(transistor, collector),
+      base_junction(transistor, emitter, transistor.forward_gain),
+      base_junction(transistor, collector, transistor.reverse_gain),
     ]
   }
 }
@@ -89,13 +89,14 @@ pub fn junctions_of(part: Part) -> List<Junction> {
 pub const emitter_junction = 0
 pub const collector_junction = 1
 
-fn base_junction(transistor: Transistor, other_pin: Int) -> Junction {
+fn base_junction(transistor: Transistor, other_pin: Int, gain: F64) -> Junction {
   (anode, cathode) = oriented(transistor, base, other_pin)
   Junction {
     anode,
     cathode,
     saturation_current: transistor.saturation_current,
     scale: thermal_voltage,
+    gain,
   }
 }
 
@@ -132,18 +133,18 @@ pub fn flows(part: Part, bias: [Wide]) -> List<Flow> {
 
   match part.device {
     :resistor(_) | :voltage_source(_) | :current_source(_) => []
-    :diode(_) => [flow_across(all, 0, gain: 1.0)]
+    :diode(_) => [flow_across(all, 0)]
     :transistor(transistor) => [
-      flow_across(all, emitter_junction, transistor.forward_gain),
-      flow_across(all, collector_junction, transistor.reverse_gain),
+      flow_across(all, emitter_junction),
+      flow_across(all, collector_junction),
       transport(transistor, all[emitter_junction], all[collector_junction]),
     ]
   }
 }
 
-// Only one part in `gain` of what a transistor's junction injects flows through the base.
-fn flow_across(all: [Biased], which: Int, gain: F64) -> Flow {
+fn flow_across(all: [Biased], which: Int) -> Flow {
   biased = all[which]
+  gain = biased.junction.gain
   var slopes = List.filled(all.size, 0.0)
   slopes[which] = biased.slope / gain + leakage
   current = biased.current.over(Wide(gain)).plus(biased.bias.times(Wide(leakage)))

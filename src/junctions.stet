@@ -10,15 +10,17 @@ pub const thermal_voltage = 1.380649e-23 * 300.15 / 1.602176634e-19
 pub const leakage = 1e-12
 
 // `anode` and `cathode` are positions among a part's pins. The current grows e-fold for each
-// `scale` volts between them.
-pub data Junction { anode: Int, cathode: Int, saturation_current: F64, scale: F64 }
+// `scale` volts between them. Only one part in `gain` of what a transistor's junction injects flows
+// through the base.
+pub data Junction { anode: Int, cathode: Int, saturation_current: F64, scale: F64, gain: F64 = 1.0 }
 
 // Shockley's equation. It's in wide numbers because a saturated transistor's collector current is
 // the small difference of what its two junctions inject.
 pub fn Junction.current(self, volts: Wide) -> Wide {
   // A plain float is much quicker, and below 10 mA its rounding is well under the tolerance's 1 fA.
+  // A gain below one magnifies that rounding.
   estimate = @saturation_current * (volts.float() / @scale).expm1()
-  if estimate.abs() < 10e-3 { return Wide(estimate) }
+  if estimate.abs() < 10e-3 * min(@gain, 1.0) { return Wide(estimate) }
 
   volts.over(Wide(@scale)).expm1().times(Wide(@saturation_current))
 }

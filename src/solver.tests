@@ -166,3 +166,11 @@ test "a saturated collector passes its load's current, beside a base current of 
   expect readings[2].pins[0].current.is_near(11.982e-3, 1e-5)
   expect is_close(readings[3].pins[0].current, readings[2].pins[0].current)
 }
+
+test "an open collector balances, however low the reverse gain is" {
+  (gain, milliamps) = (each("0.1", "0.01", "1e-4", "1e-6"), each(3, 30, 300, 900, 3000))
+  driven = netlist.parse("I1 0 b {milliamps}m\nQ1 c b 0 npn is=1e-20 br={gain}")
+  solution = solve(driven)
+  expect solution.method is :direct
+  expect solution.point.readings[1].pins[0].current.abs() <= 1e-15
+}
