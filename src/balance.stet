@@ -24,9 +24,7 @@ pub type OperatingPoint { pub readonly voltages: List<Wide>, pub readonly readin
   }
   // Whatever flows elsewhere, a node whose own currents are under an amp never loses 2 nA.
   claim every node in 0..@voltages.size {
-    if currents_at(@readings, node).all(current => current.abs() < 1.0) {
-      math.exact_sum(currents_at(@readings, node)).abs() < 2e-9
-    }
+    loses_little(currents_at(@readings, node), math.exact_sum(currents_at(@readings, node)))
   }
   // Ground and each voltage source have their voltages.
   claim @voltages.size > ground and @voltages[ground].float() == 0.0
@@ -37,7 +35,7 @@ pub type OperatingPoint { pub readonly voltages: List<Wide>, pub readonly readin
   }
 
 fn currents_at(readings: [Reading], node: Int) -> List<F64> {
-  all_pins(readings).filter(pin => pin.node == node).map(pin => pin.current)
+  readings.flat_map(reading => reading.pins).filter(pin => pin.node == node).map(pin => pin.current)
 }
 
 // The tolerance as NOTES.md gives it. Keep this apart from `adds_up`, which it's there to check.
@@ -45,6 +43,10 @@ spec fn is_balanced(currents: [F64], net: F64) -> Bool {
   all_finite = every current in currents { current.is_finite() }
   is_small = any current in currents { net.abs() <= 1e-15 + 1e-9 * current.abs() }
   all_finite and (is_small or currents.size == 0)
+}
+
+spec fn loses_little(currents: [F64], net: F64) -> Bool {
+  net.abs() < 2e-9 or any current in currents { current.abs() >= 1.0 }
 }
 
 // Whether the point has a voltage for each of this circuit's nodes and a reading for each of its
@@ -67,7 +69,8 @@ pub fn accept(circuit: Circuit, guess: Guess) -> OperatingPoint? {
   )
   if guess.voltages[ground].float() != 0.0 { return none }
   if not readings.all(holds_its_voltage) { return none }
-  if not currents_by_node(all_pins(readings), guess.voltages.size).all(adds_up) { return none }
+  currents = currents_by_node(all_pins(readings), guess.voltages.size)
+  if not currents.all(adds_up) { return none }
   OperatingPoint { voltages: guess.voltages, readings }
 }
 
@@ -75,9 +78,7 @@ pub fn accept(circuit: Circuit, guess: Guess) -> OperatingPoint? {
 // at the node itself. What a part carries at its other pins mustn't count, since it has no limit.
 fn adds_up(currents: [F64]) -> Bool {
   claim if result { is_balanced(currents, math.exact_sum(currents)) }
-  claim if result and currents.all(current => current.abs() < 1.0) {
-    math.exact_sum(currents).abs() < 2e-9
-  }
+  claim if result { loses_little(currents, math.exact_sum(currents)) }
 
   largest = currents.map(current => current.abs()).max() else 0.0
   currents.all(current => current.is_finite())
