@@ -2,11 +2,11 @@
 
 ## Open questions about the spec
 - **Where does one operating region end and the next begin?** The spec doesn't say. A junction counts as on once it's forward-biased enough to inject 100 nA, which is about 0.42 V in small-signal silicon. Going by the sign of the voltage alone would call a transistor with 50 mV on its base "active". The price is that a transistor biased below 100 nA on purpose is called cut off.
-- **What is the tolerance?** A node's currents have to add up to within 1 fA plus a billionth of the largest of them, so that they add up as printed. A transistor that's driven too hard for that, as by 3 V straight across its base and emitter with a load on its collector, gets no answer, and is named.
+- **What is the tolerance?** A node's currents have to add up to within 1 fA plus a billionth of the largest of them, so that they add up as printed. The price is that a saturated transistor with more than about 1e16 A in its base, which takes some 2 V straight across it, may get no answer. The message then names the junctions that are overdriven.
 - **Does a reverse-biased junction conduct?** Yes: each junction leaks 1 pS, as in SPICE, so it counts as a path to ground. A current source doesn't.
 
 ## Rules that must always hold
-1. I'm never shown voltages unless the currents balance at every node.
+1. I'm never shown voltages unless the currents balance at every node, in the circuit as I listed it.
 2. A node with no conducting path to ground is refused by name, and no other node is blamed.
 3. A loop of voltage sources is refused, with the names of the sources in it.
 4. Each transistor is in exactly one operating region.

@@ -79,19 +79,37 @@ transistor is in `cutoff` with neither junction on, `active` with only the emitt
 
 ## What's proved, checked and tested
 
-Proved, for calls that return:
-- The nodes that are found to be floating are exactly those with no conducting path to ground.
-- The search for a loop of voltage sources never misses one. That the sources it names do form a
-  loop is only tested.
+The proofs are about calls that return, so they don't rule out a panic or an endless search. They
+begin at the circuit that the netlist's reader returns, and end at the values that the report is
+worded from.
+
+**Checked on every run:** the currents at each node add up to within 1 fA plus a billionth of the
+largest of them, ground is at 0 V, and each voltage source has its voltage to within 1 pV plus a
+billionth. An answer that fails this check is dropped. It's proved that:
+- The check keeps to those tolerances, and nothing but the report of an answer that passed it goes
+  to standard output, apart from `--help`.
+- That answer is for the circuit as it was listed, at full supplies and with nothing added. It has
+  one reading for each part, taken at the answer's own voltages.
+- A resistor's current follows Ohm's law, and a current source passes its current. A diode's or a
+  transistor's currents are what the device equations give, but those equations are only tested, as
+  is the 32-digit arithmetic that they and the voltage across a part are worked out in.
+
+**Proved:**
+- The solver refuses a circuit's wiring exactly when a node has no conducting path to ground, or
+  there's a loop of voltage sources.
+- The nodes that it blames are exactly those with no such path. If there's a loop it names one, and
+  the sources that it names form that loop, with none to spare.
 - Every transistor gets a region, and the currents that its junctions inject fit that region's
   definition and no other. Working out those currents is only tested.
-- A power that's within its rating is never called too high, and one that's a millionth over always
-  is, for ratings from 1e-30 to 1e30 W. Working out the power is only tested.
+- Every part that's a millionth over its rating is found, for ratings from 1e-30 to 1e30 W, and no
+  part that's within its rating is. A run that prints its report counts as solved if none was found,
+  and as overloaded otherwise. Working out the power is only tested.
 
-Checked on every run: the currents at each node add up to within 1 fA plus a billionth of the
-largest of them, and each voltage source has its voltage. It's proved that there's
-no operating point to report without passing that check. The check's arithmetic is only tested.
-
-Only tested: reading the netlist, the device equations, the warnings, what's printed with which exit
-code, and that the solver finds an answer when there is one. Random circuits are checked against
-separately written equations, and a script solves circuits of up to 100,000 parts.
+**Only tested:**
+- Reading the netlist. A sample with a character dropped, or a stray one put in, has to
+  be refused or read differently.
+- The wording of the report and of refusals, the warnings, and the exit codes' numbers.
+- That the solver finds an answer when there is one. The tests draw power amplifiers, a fifth of
+  which need the ramp, and random circuits with and without resistors on their junctions. Each
+  answer is checked against separately written equations, and the printed currents have to add up
+  at every node. A script solves circuits of up to 100,000 parts.
