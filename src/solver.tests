@@ -153,6 +153,29 @@ test "a thyristor that breaks over is followed, though only its load limits its 
   expect 0.5 < voltage_at("anode", thyristor) < 2.0
 }
 
+test "two thyristors on one supply both turn on" {
+  crowbars = """
+    .model n npn is=230f bf=56 br=5.5 vaf=47
+    .model p pnp is=58f bf=90 br=5.2 vaf=53
+    V1 top 0 57
+    R1 top a1 12
+    R2 top g1 10k
+    R3 g1 0 1k
+    R4 a1 n1 310
+    Q1 g1 n1 a1 p
+    Q2 n1 g1 0 n
+    R5 top a2 3k
+    R6 top g2 6.3k
+    R7 g2 0 120
+    Q3 g2 n2 a2 p
+    Q4 n2 g2 0 n
+    """
+
+  // Each rests here when it has the supply to itself.
+  expect voltage_at("a1", crowbars).is_near(0.851346, 1e-6)
+  expect voltage_at("a2", crowbars).is_near(0.710612, 1e-6)
+}
+
 test "an open collector balances, however hard the base is driven" {
   driven = "V1 e 0 30\nR1 b 0 0.0435\nQ1 c b e pnp bf=50 vaf=60"
   expect (30.0 - voltage_at("c", driven) - thermal * 2.0.ln()).abs() < 1e-3

@@ -34,6 +34,16 @@ awk 'BEGIN {
 [ "$(grep -cE '^c[0-9]+ +5\.50944 V$' out)" = 5000 ]
 [ "$(grep -cE '^Q[0-9]+ +active ' out)" = 5000 ]
 
+# A chain of 264 inverters, which have to switch one after another. Every other one ends up on.
+awk 'BEGIN {
+  print "VCC vcc 0 6.2\nVIN c0 0 5"
+  for (i = 1; i <= 264; i++) {
+    print "Rb" i, "c" (i - 1), "b" i, "1.1k\nRc" i, "vcc c" i, "530\nQ" i, "c" i, "b" i, "0 npn"
+  }
+}' | "$PROGRAM" > out
+[ "$(grep -cE '^Q[0-9]*[13579] +saturation ' out)" = 132 ]
+[ "$(grep -cE '^Q[0-9]*[02468] +cutoff ' out)" = 132 ]
+
 # A loop of 100,000 voltage sources is refused, and all of them are named.
 code=0
 awk 'BEGIN { for (i = 0; i < 100000; i++) print "V" i, i, (i + 1) % 100000, 1 }' \
