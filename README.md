@@ -110,6 +110,7 @@ billionth. An answer that fails this check is dropped. It's proved that:
   be refused or read differently.
 - The wording of the report and of refusals, the warnings, and the exit codes' numbers.
 - That the solver finds an answer when there is one. The tests draw power amplifiers, a fifth of
-  which need the ramp, and random circuits with and without resistors on their junctions. Each
-  answer is checked against separately written equations, and the printed currents have to add up
-  at every node. A script solves circuits of up to 100,000 parts.
+  which need the ramp, boards of thyristors and Schmitt triggers, many of which have to settle, and
+  random circuits with and without resistors on their junctions. Each answer is checked against
+  separately written equations, and the printed currents have to add up at every node. A script
+  solves circuits of up to 100,000 parts.

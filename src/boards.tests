@@ -93,6 +93,7 @@ fn check_board(seed: u64) -> Answer {
 }
 
 test "a board of switching stages is solved, and obeys the textbook" (seed: u64) {
+  set_time_limit(120s)
   _ = check_board(seed)
 }
 

@@ -21,30 +21,8 @@ type Tangent {
 pub fn solve(circuit: Circuit, start: [Wide]) -> OperatingPoint? {
   claim if result is some(point) { balance.is_point_of(point, circuit) }
 
-  iterate(circuit, start, circuit.parts.map(part => devices.biases(part, start)))
-}
-
-// The same, but the first tangent has both junctions on in each transistor that has either on.
-pub fn solve_from_saturation(circuit: Circuit, start: [Wide]) -> OperatingPoint? {
-  claim if result is some(point) { balance.is_point_of(point, circuit) }
-
-  biases = circuit.parts.map(part => {
-    own = devices.biases(part, start)
-    highest = own.max_by(bias => bias.float()) else return own
-    List.filled(own.size, highest)
-  })
-
-  iterate(circuit, start, biases)
-}
-
-fn iterate(
-  circuit: Circuit,
-  start: [Wide],
-  take first_biases: List<List<Wide>>,
-) -> OperatingPoint? {
-  claim if result is some(point) { balance.is_point_of(point, circuit) }
-
-  var voltages = copy start, biases = first_biases, was_limited = false
+  var voltages = copy start, was_limited = false
+  var biases = circuit.parts.map(part => devices.biases(part, start))
   for _ in 0..max_iterations {
     guess = try Tangent(circuit, voltages, biases).next_guess(circuit)
     if not was_limited

@@ -1,7 +1,7 @@
 // Finds a circuit's operating point, or says why it can't.
 
 import ./balance { Guess, OperatingPoint }
-import ./circuit { Circuit, Node, Part, ground }
+import ./circuit { Circuit, Node, Part, Transistor }
 import ./devices { Reading }
 import ./grounding
 import ./newton
@@ -23,8 +23,15 @@ pub data Solution { point: OperatingPoint, method: Method }
 const first_stride = 0.1
 const smallest_stride = 1e-6
 
-// Neither the ramp nor the settling after it tries more steps than this.
+// The settling's time steps, in units of the time that charge takes to cross a base.
+const first_time_step = 0.1
+const shortest_time_step = 1e-9
+const longest_time_step = 1e9
+
+// The most steps that the ramp tries. The settling after it gets more for each transistor, since
+// they may have to switch one after another.
 const max_attempts = 500
+const attempts_per_transistor = 20
 
 spec fn is_badly_wired(circuit: Circuit) -> Bool {
   source_loops.has_loop(circuit.parts)
@@ -44,7 +51,7 @@ pub fn solve(circuit: Circuit) -> Solution {
       }
   }
 
-  // The answer is for the circuit as it was listed: at full supplies, and with no tethers.
+  // The answer is for the circuit as it was listed: at full supplies, and with nothing added.
   claim if succeeds { balance.is_point_of(result.point, circuit) }
 
   floating = grounding.floating_nodes(circuit)
@@ -83,41 +90,53 @@ fn ramp(circuit: Circuit) -> Solution {
 }
 
 // A ramp stalls where positive feedback snaps the circuit into another state, as in a latch. This
-// follows the snap through time, as if each node had a capacitor to ground. Over one time step,
-// that acts as a resistor to the node's previous voltage, and a longer step as a larger one.
+// follows the snap through time, as the charge in each transistor's base builds up or drains away.
+// The time step grows after a success, and shrinks after a failure.
 fn settle(circuit: Circuit, start: [Wide]) -> OperatingPoint? {
   claim if result is some(point) { balance.is_point_of(point, circuit) }
 
-  var voltages = copy start, ohms = 1.0
-  for _ in 0..max_attempts {
-    if newton.solve(tethered(circuit, voltages, ohms), voltages) is some(point) {
+  transistors = circuit.parts.count(part => part.device is :transistor(_))
+  var voltages = copy start, time_step = first_time_step
+  for _ in 0..max_attempts + attempts_per_transistor * transistors {
+    if newton.solve(over_time_step(circuit, voltages, time_step), voltages) is some(point) {
       voltages = point.voltages
-      ohms *= 2.0
+
+      // A step that grew quickly could leap over a snap, and land on an unstable balance.
+      time_step *= 1.25
     } else {
-      ohms /= 8.0
+      time_step /= 8.0
     }
 
-    // By now the tethers conduct far less than a junction leaks, and can come off.
-    if ohms > 1e15 { return newton.solve(circuit, voltages) }
-
-    // The capacitors are discharging through a latch, with nothing to limit the current. That's too
-    // fast to follow, but it can only end with the latch's transistors saturated.
-    if ohms < 1e-9 { return newton.solve_from_saturation(circuit, voltages) }
+    // By now the stored charge hardly matters, and can be left out.
+    if time_step > longest_time_step { return newton.solve(circuit, voltages) }
+    if time_step < shortest_time_step { break }
   }
 
   none
 }
 
-fn tethered(circuit: Circuit, voltages: [Wide], ohms: F64) -> Circuit {
+// The circuit whose steady state is where this one would be, a time step after it had `voltages`.
+// A junction stores charge in proportion to what it injects, so the base has to supply an extra
+// (injection after - injection before) / time_step. The first term acts as a lower gain, and the
+// second as a current source. A short step leaves too little gain for anything to snap.
+fn over_time_step(circuit: Circuit, voltages: [Wide], time_step: F64) -> Circuit {
   var parts = circuit.parts
-  for node, voltage in voltages {
-    if node == ground { continue }
-    parts.push(Part { name: "tether", pins: [node, ground], device: :resistor(ohms) })
-    parts.push(Part {
-      name: "tether",
-      pins: [ground, node],
-      device: :current_source(voltage.float() / ohms),
+  for at, part in circuit.parts {
+    :transistor(transistor) = part.device else continue
+    parts[at].device = :transistor(Transistor {
+      ..transistor,
+      forward_gain: 1.0 / (1.0 / transistor.forward_gain + 1.0 / time_step),
+      reverse_gain: 1.0 / (1.0 / transistor.reverse_gain + 1.0 / time_step),
     })
+
+    before = devices.measure(part, voltages, 0.0)
+    for which, junction in devices.junctions_of(part) {
+      parts.push(Part {
+        name: "stored charge",
+        pins: [part.pins[junction.cathode], part.pins[junction.anode]],
+        device: :current_source(before.injection(which) / time_step),
+      })
+    }
   }
 
   Circuit { node_names: circuit.node_names, parts }
