@@ -43,3 +43,16 @@ test "a flip-flop's midpoint is unstable, unless its loop gain is below one" {
 test "a flip-flop that has been tipped is stable" {
   expect warnings_for(flip_flop("10k") + "\nR5 b1 0 100").is_empty()
 }
+
+test "two flip-flops at their midpoints don't hide each other" {
+  second = """
+    R5 top c3 1k
+    R6 top c4 1k
+    R7 c3 b4 10k
+    R8 c4 b3 10k
+    Q3 c3 b3 0 npn
+    Q4 c4 b4 0 npn
+    """
+  expect warnings_for("{flip_flop("10k")}\n{second}").map(text => text.cut(':').0)
+    == ["this balance is unstable"]
+}
