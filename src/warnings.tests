@@ -56,3 +56,30 @@ test "two flip-flops at their midpoints don't hide each other" {
   expect warnings_for("{flip_flop("10k")}\n{second}").map(text => text.cut(':').0)
     == ["this balance is unstable"]
 }
+
+type Rail = top | stacked
+
+// If `has_meter`, there's a source of 0 V in the stage, which touches no rail.
+data Stage { is_bistable: Bool, rail: Rail, has_meter: Bool }
+type Stages = List<Stage> where it.size <= 6
+
+fn stage_lines(number: Int, stage: Stage) -> Text {
+  feedback = if stage.is_bistable { "10k" } else { "200k" }
+  var lines = ""
+  for (side, other) in [("a{number}", "b{number}"), ("b{number}", "a{number}")] {
+    lines.add("Rc{side} {stage.rail.name} c{side} 1k\nRb{side} c{other} b{side} {feedback}\n")
+    if stage.has_meter and side < other {
+      lines.add("V{side} c{side} m{side} 0\nQ{side} m{side} b{side} 0 npn\n")
+    } else {
+      lines.add("Q{side} c{side} b{side} 0 npn\n")
+    }
+  }
+
+  lines
+}
+
+test "stages that share only supplies get a warning exactly if one is unstable" (stages: Stages) {
+  var text = "V1 top 0 5\nV2 stacked top 4\nR1 stacked 0 1k\n"
+  for number, stage in stages { text.add(stage_lines(number, stage)) }
+  expect warnings_for(text).size == if stages.any(stage => stage.is_bistable) { 1 } else { 0 }
+}
