@@ -3,6 +3,7 @@
 ## Open questions about the spec
 - **Where does one operating region end and the next begin?** The spec doesn't say. A junction counts as on once it's forward-biased enough to inject 100 nA, which is about 0.42 V in small-signal silicon. Going by the sign of the voltage alone would call a transistor with 50 mV on its base "active". The price is that a transistor biased below 100 nA on purpose is called cut off.
 - **What is the tolerance?** A node's currents have to add up to within 1 fA plus a billionth of the largest of them, so that they add up as printed. The price is that a saturated transistor with more than about 1e16 A in its base, which takes some 2 V straight across it, may get no answer. The message then names the junctions that are overdriven.
+- **Should an unstable balance be printed at all?** The spec asks only for a balance, so a flip-flop's midpoint is printed, with a warning and exit code 0. The warning misses oscillation, and an even number of unstable stages that are joined by more than ideal supplies, such as two flip-flops behind one supply resistor. The alternative is to nudge every answer and let it settle, which is slower and picks a side.
 - **Does a reverse-biased junction conduct?** Yes: each junction leaks 1 pS, as in SPICE, so it counts as a path to ground. A current source doesn't.
 
 ## Rules that must always hold
@@ -24,4 +25,4 @@
 - A part that's exactly at its rating isn't over it. A source counts only the power that it takes in.
 - Values have six significant digits. Less than 1 pV, 1 fA or 1 fW is printed as 0.
 - A junction that carries over 1 kA, or is reverse-biased by over 1 kV, gets a warning, which doesn't change the exit code.
-- A circuit with several steady states, such as a flip-flop, gets one of them. If that one is unstable there's a warning, but two separate instabilities hide each other.
+- A circuit with several steady states, such as a flip-flop, gets one of them. If that one is unstable there's a warning. Stages that share only ground and ideal supplies are judged one at a time.

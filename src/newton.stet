@@ -4,6 +4,7 @@ import ./balance { Guess, OperatingPoint }
 import ./circuit { Circuit, Node, Part, ground }
 import ./devices
 import ./linear
+import ./sections
 import ./wide { Wide }
 
 const max_iterations = 100
@@ -38,13 +39,21 @@ pub fn solve(circuit: Circuit, start: [Wide]) -> OperatingPoint? {
   none
 }
 
-// Whether the slightest disturbance would grow, as at the midpoint of a flip-flop. In a circuit
-// without gain, the tangent's determinant has a factor of -1 for each voltage source. The opposite
-// sign means an odd number of modes that run away, whatever the capacitances are. An even number
-// goes unnoticed.
+// Whether the slightest disturbance would grow, as at the midpoint of a flip-flop. An even number
+// of modes that run away within one section goes unnoticed.
 pub fn is_unstable(circuit: Circuit, point: OperatingPoint) -> Bool {
-  biases = circuit.parts.map(part => devices.biases(part, point.voltages))
-  Tangent { system, sources, .. } = Tangent(circuit, point.voltages, biases)
+  sections.split(circuit).any(section => {
+    biases = section.positions.map(at => devices.biases(circuit.parts[at], point.voltages))
+    has_odd_runaways(section.circuit, biases)
+  })
+}
+
+// In a circuit without gain, the tangent's determinant has a factor of -1 for each voltage source.
+// The opposite sign means an odd number of modes that run away, whatever the capacitances are.
+fn has_odd_runaways(circuit: Circuit, biases: [List<Wide>]) -> Bool {
+  // The biases alone fix the determinant, so any voltages will do.
+  voltages = Guess.all_zero(circuit).voltages
+  Tangent { system, sources, .. } = Tangent(circuit, voltages, biases)
   system.has_negative_determinant() is some(is_negative) and is_negative != (sources.size % 2 == 1)
 }
 
