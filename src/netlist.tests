@@ -173,3 +173,17 @@ test "every character counts, so none can be left out unnoticed" {
   if after.starts_with("(") { return }
   expect is_refused_or_different(before + after, before.count("\n") + 1)
 }
+
+test "a character that can't be seen doesn't split a node in two" {
+  expect complaint("R1 in out 2k\nR2 out\u{a0} 0 1k")
+    == "2: there's an invisible character, U+00A0, in out\u{a0}"
+}
+
+test "an accented name is one node, however the accent was typed" {
+  expect parse("R1 entr\u{e9}e 0 2k\nR2 entre\u{301}e 0 1k").node_names == ["0", "entr\u{e9}e"]
+}
+
+test "a part can't be lost in a comment that ends in Unicode's line separator" {
+  expect complaint("R1 a 0 1\n* load\u{2028}R2 a 0 1")
+    == "2: a line has to end in LF or CR LF, and not in U+2028"
+}
