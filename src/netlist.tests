@@ -187,3 +187,29 @@ test "a part can't be lost in a comment that ends in Unicode's line separator" {
   expect complaint("R1 a 0 1\n* load\u{2028}R2 a 0 1")
     == "2: a line has to end in LF or CR LF, and not in U+2028"
 }
+
+test "no invisible character changes the circuit, wherever it stands" {
+  at = each(0..=strict_sample.size)
+  (before, after) = (strict_sample[..at], strict_sample[at..])
+  for unseen in "\u{a0}\u{ad}\u{2009}\u{200b}\u{200e}\u{202f}\u{2060}\u{3000}\u{fe0f}\u{feff}".chars {
+    edited = "{before}{unseen}{after}"
+    expect complaint(edited).starts_with("{before.count("\n") + 1}: ")
+      or parse(edited) == parse(strict_sample)
+    expect parse("{strict_sample} ; {unseen}\n* {unseen}") == parse(strict_sample)
+  }
+}
+
+test "nothing that Unicode calls a line break hides a part in a comment" {
+  line_break = each("\n", "\r\n", "\r", "\u{b}", "\u{c}", "\u{85}", "\u{2028}", "\u{2029}")
+  text = "R1 a 0 1 ; load{line_break}R2 a 0 1"
+  expect complaint(text).starts_with("1: a line has to end in LF") or parse(text).parts.size == 2
+}
+
+test "every spelling of a name means the same node, part or model" {
+  spellings = ["\u{e9}\u{b5}", "e\u{301}\u{3bc}", "\u{c9}\u{3bc}", "E\u{301}\u{b5}"]
+  (one, other) = (spellings[each(0..4)], spellings[each(0..4)])
+  expect parse("R1 {one} {other} 1").parts[0].pins == [1, 1]
+  expect complaint("R{one} a 0 1\nR{other} a 0 1") == "2: there's already a part called R{other}"
+  expect complaint(".model {one} d\nD1 a 0 {other}") == "accepted"
+  expect complaint(".model {one} d\n.model {other} d").starts_with("2: there's already a model")
+}
