@@ -20,8 +20,10 @@
 - A resistance and every constant must be above zero. A constant that the model doesn't have, such as `rs` in a vendor's model, is refused.
 - A number other than zero is refused if it's smaller than about 2e-308, with or without its multiplier.
 - A `.model` may have one pair of parentheses, around all of its constants.
-- Lines end in LF or CR LF. A lone CR within a line is refused, even in a comment.
-- Apart from that, mistakes in `.model` lines are reported before those in other lines. Only comments may follow `.end`.
+- Lines end in LF or CR LF. A lone CR or any other line break within a line is refused, even in a comment.
+- A no-break space or any other invisible character is refused, except in a comment.
+- Apart from those, mistakes in `.model` lines are reported before those in other lines. Only comments may follow `.end`.
+- An accented letter in a name may be typed as one character or two.
 - A part that's exactly at its rating isn't over it. A source counts only the power that it takes in.
 - Values have six significant digits. Less than 1 pV, 1 fA or 1 fW is printed as 0.
 - A junction that carries over 1 kA, or is reverse-biased by over 1 kV, gets a warning, which doesn't change the exit code.

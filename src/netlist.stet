@@ -49,7 +49,7 @@ type Model { family: Family, constants: Constants = Map() }
 
 const default_saturation_current = 1e-14
 
-// What has been read so far. Names are compared in lower case, and keep their first spelling.
+// What has been read so far. Names are compared by `name_key`, and keep their first spelling.
 type Draft {
   node_names: List<Text> = ["0"],
   nodes: Map<Text, Node> = Map.of_pairs([("0", ground), ("gnd", ground)]),
@@ -61,15 +61,15 @@ type Draft {
 }
 
 pub fn parse(text: Str) -> Circuit {
-  // An editor may show what follows a lone CR as a new line, though a comment would swallow it.
-  if text.lines().find_where(line => line.trim().has('\r')) is some(index) {
-    fail BadNetlist.bad_line(index + 1, "a line has to end in LF or CR LF, and not in CR alone")
-  }
-
-  var draft = Draft {}
+  check_line_endings(text)
   lines = text.lines().map(words_of)
+  for_each_line(lines, (first, rest) => {
+    check_is_visible(first)
+    for word in rest { check_is_visible(word) }
+  })
 
   // The models are read first, since a part may use one that's defined below it.
+  var draft = Draft {}
   for_each_line(lines, (first, rest) => {
     if first.equals_no_case_ascii(".model") { draft.read_model(rest) }
   })
@@ -79,6 +79,28 @@ pub fn parse(text: Str) -> Circuit {
   if draft.parts.is_empty() { fail BadNetlist.no_parts }
   Circuit { node_names: draft.node_names, parts: draft.parts }
 }
+
+// An editor may show what follows any of these as a new line, though a comment would swallow it.
+fn is_line_break(c: Char) -> Bool {
+  c is '\r' | '\u{b}' | '\u{c}' | '\u{85}' | '\u{2028}' | '\u{2029}'
+}
+
+fn check_line_endings(text: Str) {
+  for index, line in text.lines() {
+    found = line.trim().chars.first_where(is_line_break) else continue
+    name = if found == '\r' { "CR alone" } else { code_point(found) }
+    fail BadNetlist.bad_line(index + 1, "a line has to end in LF or CR LF, and not in {name}")
+  }
+}
+
+// An invisible character would make two nodes of what looks like one name.
+fn check_is_visible(word: Str) {
+  if word.chars.first_where(c => c.is_space() or unicode.is_default_ignorable(c)) is some(found) {
+    fail mistake("there's an invisible character, {code_point(found)}, in {word}")
+  }
+}
+
+fn code_point(c: Char) -> Text { "U+{Int(c).hex(4).upper_ascii()}" }
 
 // Passes on the first word and the others of each line that has any, and numbers a mistake.
 fn for_each_line(lines: [List<Text>], handle: fn(Text, [Text]) fails Mistake) {
@@ -111,7 +133,7 @@ fn Draft.read_line(edit self, first: Str, rest: [Text]) {
 fn Draft.read_part(edit self, name: Str, rest: [Text]) {
   kind = kind_of(name)
   (words, assignments) = split_at_constants(rest)
-  if not @part_names.add(unicode.lower(name)) {
+  if not @part_names.add(unicode.name_key(name)) {
     fail mistake("there's already a part called {name}")
   }
 
@@ -168,7 +190,7 @@ fn kind_of(name: Str) -> Kind {
 fn wrong_form(kind: Kind) -> Mistake { mistake("expected {kind.form}") }
 
 fn Draft.node_called(edit self, name: Str) -> Node {
-  key = unicode.lower(name)
+  key = unicode.name_key(name)
   if @nodes.get(key) is some(known) { return known }
 
   node = @node_names.size
@@ -208,7 +230,7 @@ fn Draft.model_for(self, kind: Kind, words: [Text]) -> Model {
     else => fail wrong_form(kind)
   }
 
-  model = @models.get(unicode.lower(name)) else fail mistake("there's no .model called {name}")
+  model = @models.get(unicode.name_key(name)) else fail mistake("there's no .model called {name}")
   if model.family.kind != kind { fail mistake("{name} isn't a model of a {kind.name}") }
   model
 }
@@ -220,7 +242,7 @@ fn Draft.read_model(edit self, rest: [Text]) {
   [name, family_name] = words else fail expected
   family = Family.from_name(family_name.lower_ascii()) else fail expected
 
-  key = unicode.lower(name)
+  key = unicode.name_key(name)
   if @models.has(key) { fail mistake("there's already a model called {name}") }
   @models[key] = Model { family, constants: read_constants(family.kind, assignments) }
 }
