@@ -157,3 +157,13 @@ test "no voltage is printed if a collector's current is lost beside its base's" 
     expect failed.stderr.contains("\nbias: at that point, a junction of Q1 carries ")
   })
 }
+
+test "a power that overflows is no answer, and can't hide an overload" with scenarios {
+  input = each("V1 a 0 1e200\nR1 a 0 1", "V1 c 0 -1e200\nV2 b 0 -2e200\nQ1 c b 0 npn pmax=1")
+  with_tool(() => {
+    expect run_command("", input: input) == CommandResult {
+      exit_code: 3,
+      stderr: "bias: no steady state was found: ramping the supplies stopped at 0.0%\n",
+    }
+  })
+}
