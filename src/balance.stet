@@ -33,6 +33,8 @@ pub type OperatingPoint { pub readonly voltages: List<Wide>, pub readonly readin
       (reading.voltage(0, 1) - volts).abs() <= 1e-12 + 1e-9 * volts.abs()
     }
   }
+  // Every power is a number, which can be printed and compared with a rating.
+  claim every reading in @readings { reading.power().is_finite() }
 
 fn currents_at(readings: [Reading], node: Int) -> List<F64> {
   readings.flat_map(reading => reading.pins).filter(pin => pin.node == node).map(pin => pin.current)
