@@ -25,6 +25,7 @@
 - Apart from those, mistakes in `.model` lines are reported before those in other lines. Only comments may follow `.end`.
 - An accented letter in a name may be typed as one character or two.
 - A part that's exactly at its rating isn't over it. A source counts only the power that it takes in.
+- A circuit has no answer if a voltage, a current or a power would be over about 1e308.
 - Values have six significant digits. Less than 1 pV, 1 fA or 1 fW is printed as 0.
 - A junction that carries over 1 kA, or is reverse-biased by over 1 kV, gets a warning, which doesn't change the exit code.
 - A circuit with several steady states, such as a flip-flop, gets one of them. If that one is unstable there's a warning. Stages that share only ground and ideal supplies are judged one at a time.

@@ -84,8 +84,8 @@ begin at the circuit that the netlist's reader returns, and end at the values th
 worded from.
 
 **Checked on every run:** the currents at each node add up to within 1 fA plus a billionth of the
-largest of them, ground is at 0 V, and each voltage source has its voltage to within 1 pV plus a
-billionth. An answer that fails this check is dropped. It's proved that:
+largest of them, ground is at 0 V, each voltage source has its voltage to within 1 pV plus a
+billionth, and no power overflows. An answer that fails this check is dropped. It's proved that:
 - The check keeps to those tolerances, and nothing but the report of an answer that passed it goes
   to standard output, apart from `--help`.
 - That answer is for the circuit as it was listed, at full supplies and with nothing added. It has

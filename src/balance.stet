@@ -71,8 +71,15 @@ pub fn accept(circuit: Circuit, guess: Guess) -> OperatingPoint? {
   )
   if guess.voltages[ground].float() != 0.0 { return none }
   if not readings.all(holds_its_voltage) { return none }
+  if not readings.all(reading => reading.power().is_finite()) { return none }
   currents = currents_by_node(all_pins(readings), guess.voltages.size)
   if not currents.all(adds_up) { return none }
+
+  // The currents that were added up are the ones that OperatingPoint's claims speak of.
+  prove every node in 0..guess.voltages.size {
+    identical(currents[node], currents_at(readings, node)) and adds_up(currents_at(readings, node))
+  }
+
   OperatingPoint { voltages: guess.voltages, readings }
 }
 
