@@ -108,6 +108,8 @@ billionth, and no power overflows. An answer that fails this check is dropped. I
 **Only tested:**
 - Reading the netlist. A sample with a character dropped, or a stray one put in, has to
   be refused or read differently.
+- That a voltage is right to its printed digits. A node that's held only by leakage can balance a
+  volt from its answer, so the solver also waits until the voltages have stopped moving.
 - The wording of the report and of refusals, the warnings, and the exit codes' numbers.
 - That the solver finds an answer when there is one. The tests draw power amplifiers, a fifth of
   which need the ramp, boards of thyristors and Schmitt triggers, many of which have to settle, and
