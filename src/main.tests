@@ -167,3 +167,122 @@ test "a power that overflows is no answer, and can't hide an overload" with scen
     }
   })
 }
+
+test "a misspelled node is solved as written, with a warning" with scenarios {
+  input = """
+    VCC vcc 0 12
+    R1 vcc base 47k
+    R2 bsae 0 10k
+    RC vcc c 4.7k
+    RE e 0 1k
+    Q1 c base e npn
+    """
+  stdout = """
+    Node    Voltage
+    vcc   12.0000 V
+    base  2.93008 V
+    bsae        0 V
+    c     2.32095 V
+    e     2.25235 V
+
+    Part    Voltage      Current        Power
+    VCC   12.0000 V  -2.25235 mA  -27.0282 mW
+    R1    9.06992 V   192.977 uA   1.75028 mW
+    R2          0 V          0 A          0 W
+    RC    9.67905 V   2.05937 mA   19.9328 mW
+    RE    2.25235 V   2.25235 mA   5.07308 mW
+
+    Transistor      Region         Vbe         Vce          Ib          Ic           Ie       Power
+    Q1          saturation  677.734 mV  68.5993 mV  192.977 uA  2.05937 mA  -2.25235 mA  272.059 uW
+
+    Warning: only R2 is connected to node bsae: is a name misspelled?
+
+    Solved directly.
+
+    """
+  with_tool(() => {
+    expect run_command("", input: input) == CommandResult { stdout }
+  })
+}
+
+test "lone nodes are warned of first and in order, and leave the exit code alone" with scenarios {
+  input = """
+    V1 hv 0 1.2k
+    R1 hv gnd 1meg pmax=1
+    D1 0 hv
+    V2 Spare 0 5
+    R2 hv out, 10k
+    """
+  stdout = """
+    Node      Voltage
+    hv     1.20000 kV
+    Spare   5.00000 V
+    out,   1.20000 kV
+
+    Part      Voltage      Current       Power
+    V1     1.20000 kV  -1.20000 mA  -1.44000 W
+    R1     1.20000 kV   1.20000 mA   1.44000 W
+    D1    -1.20000 kV  -1.20001 nA  1.44001 uW
+    V2      5.00000 V          0 A         0 W
+    R2            0 V          0 A         0 W
+
+    Over its rating      Power     Rating
+    R1               1.44000 W  1.00000 W
+
+    Warning: only V2 is connected to node Spare: is a name misspelled?
+    Warning: only R2 is connected to node out,: is a name misspelled?
+    Warning: a junction of D1 is reverse-biased by 1.20000 kV: breakdown isn't modeled
+
+    Solved directly.
+
+    """
+  with_tool(() => {
+    expect run_command("", input: input) == CommandResult { exit_code: 4, stdout }
+  })
+}
+
+test "a part counts once on a node, and ground is never a lone node" with scenarios {
+  input = """
+    V1 p m 5
+    R1 p Mid 1k
+    R2 MID m 1k
+    R3 mid 0 1k
+    Q1 x x m npn
+    """
+  stdout = """
+    Node     Voltage
+    p      2.50000 V
+    m     -2.50000 V
+    Mid          0 V
+    x     -2.50000 V
+
+    Part    Voltage      Current        Power
+    V1    5.00000 V  -2.50000 mA  -12.5000 mW
+    R1    2.50000 V   2.50000 mA   6.25000 mW
+    R2    2.50000 V   2.50000 mA   6.25000 mW
+    R3          0 V          0 A          0 W
+
+    Transistor  Region  Vbe  Vce   Ib   Ic   Ie  Power
+    Q1          cutoff  0 V  0 V  0 A  0 A  0 A    0 W
+
+    Warning: only Q1 is connected to node x: is a name misspelled?
+
+    Solved directly.
+
+    """
+  with_tool(() => {
+    expect run_command("", input: input) == CommandResult { stdout }
+  })
+}
+
+test "a run that prints no voltages doesn't warn of a lone node" with scenarios {
+  with_tool(() => {
+    expect run_command("", input: "I1 0 a 1e200\nR1 a 0 1e200\nV1 spare 0 1") == CommandResult {
+      exit_code: 3,
+      stderr: "bias: no steady state was found: ramping the supplies stopped at 0.0%\n",
+    }
+
+    expect run_command("", input: divider + "R3 x y 1k")
+      == refusal("no conducting path to ground from nodes x, y")
+  })
+}
