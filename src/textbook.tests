@@ -72,7 +72,9 @@ pub fn solve_and_check(elements: [Element]) -> Answer {
 
   check_equations(elements, voltages, solution.point)
   names = lines.map(line => "{line.cut(' ').0}")
-  check_report(elements, names, voltages, report.results(read, solution))
+  printed = report.results(read, solution)
+  check_report(elements, names, voltages, printed)
+  check_lone_nodes(elements, names, voltages, printed)
   Answer { voltages, method: solution.method }
 }
 
@@ -171,6 +173,26 @@ fn check_report(elements: [Element], names: [Text], v: [F64], printed: Str) {
 
     expect net.abs() <= rounding
   }
+}
+
+// The warnings begin with those of the lone nodes, in the node table's order.
+fn check_lone_nodes(elements: [Element], names: [Text], v: [F64], printed: Str) {
+  var parts_on = Map<Text, Set<Text>>()
+  for at, element in elements {
+    for (node, _) in drawn(element, v, 0.0) {
+      parts_on.get_or_insert("{node}", Set()).add(names[at])
+    }
+  }
+
+  var expected = ""
+  for node, _ in printed_table(printed, "Node") {
+    if parts_on[node].keys() is [only] {
+      expected.add("Warning: only {only} is connected to node {node}: is a name misspelled?\n")
+    }
+  }
+
+  expect printed.contains("\n\n{expected}")
+  expect printed.count("misspelled") == expected.count("misspelled")
 }
 
 fn region(q: Bipolar, v: [F64]) -> Str {
