@@ -4,7 +4,6 @@
 - **Where does one operating region end and the next begin?** The spec doesn't say. A junction counts as on once it's forward-biased enough to inject 100 nA, which is about 0.42 V in small-signal silicon. Going by the sign of the voltage alone would call a transistor with 50 mV on its base "active". The price is that a transistor biased below 100 nA on purpose is called cut off, and a saturated one with under about 100 nA of base current to spare is called active, as one is with Ic = 1.3 uA, Ib = 114 nA and Vce = 71 mV. The alternative is to judge the collector's junction by its share of the base current.
 - **What is the tolerance?** A node's currents have to add up to within 1 fA plus a billionth of the largest of them, so that they add up as printed. The price is that a saturated transistor with more than about 1e16 A in its base, which takes some 2 V straight across it, may get no answer. The message then names the junctions that are overdriven.
 - **Should an unstable balance be printed at all?** The spec asks only for a balance, so a flip-flop's midpoint is printed, with a warning and exit code 0. The warning misses oscillation, and an even number of unstable stages that are joined by more than ideal supplies, such as two flip-flops behind one supply resistor. The alternative is to nudge every answer and let it settle, which is slower and picks a side.
-- **Should a node with only one pin on it get a warning?** It gets none, since an open collector or an unloaded output is such a node. But so is a misspelled name, `out,` with a comma, or the model in `D1 a led` with its cathode left out, and the circuit is then solved as it was written.
 - **Is `is=100a` amps or attoamps?** It's read as 100 A, since case doesn't matter in a unit. Some SPICE dialects mean atto by it, so it could be refused, as `1M` is.
 - **Does a reverse-biased junction conduct?** Yes: each junction leaks 1 pS, as in SPICE, so it counts as a path to ground. A current source doesn't.
 
@@ -15,6 +14,7 @@
 4. Each transistor is in exactly one operating region.
 5. I'm told of every part that dissipates more than its rating, and of no other.
 6. Nothing that I wrote is ignored or guessed at: a line is understood, or refused by its number.
+7. Whenever I'm shown voltages, I'm warned of every node but ground that only one part is connected to, and no other node gets that warning.
 
 ## Other rules that a user would notice
 - Floating nodes and a loop of sources are reported together. Of several loops, one is named at a time.
@@ -29,5 +29,6 @@
 - A part that's exactly at its rating isn't over it. A source counts only the power that it takes in.
 - A circuit has no answer if a voltage, a current or a power would be over about 1e308.
 - Values have six significant digits. Less than 1 pV, 1 fA or 1 fW is printed as 0.
+- The warnings of nodes with only one part come in the node table's order, above any other warnings. They spell names as the tables do, and a run that prints no voltages has none.
 - A junction that carries over 1 kA, or is reverse-biased by over 1 kV, gets a warning, which doesn't change the exit code.
 - A circuit with several steady states, such as a flip-flop, gets one of them. If that one is unstable there's a warning. Stages that share only ground and ideal supplies are judged one at a time.

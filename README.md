@@ -46,6 +46,12 @@ and the command prints:
 A part's voltage is its first node's minus its second's, and its current flows in at the first. A
 transistor's currents flow into its pins. Negative power is power that's supplied.
 
+A node other than ground that only one part is connected to, by however many of its pins, gets a
+warning. It may be meant, as an open collector is, so the circuit is solved as written and the exit
+code doesn't change.
+
+    Warning: only R2 is connected to node bsae: is a name misspelled?
+
 | Exit code | Meaning |
 |-|-|
 | 0 | Solved |
@@ -99,6 +105,8 @@ billionth, and no power overflows. An answer that fails this check is dropped. I
   there's a loop of voltage sources.
 - The nodes that it blames are exactly those with no such path. If there's a loop it names one, and
   the sources that it names form that loop, with none to spare.
+- The nodes that are found to have only one part are exactly those, other than ground, that do. Each
+  is found once, in order, with that part. That each then gets its warning is only tested.
 - Every transistor gets a region, and the currents that its junctions inject fit that region's
   definition and no other. Working out those currents is only tested.
 - Every part that's a millionth over its rating is found, for ratings from 1e-30 to 1e30 W, and no

@@ -1,8 +1,10 @@
-// Answers that balance, but that a real circuit wouldn't give.
+// Answers that balance, but that a real circuit wouldn't give, or that may come of a slip in
+// typing.
 
 import ./balance { OperatingPoint }
 import ./circuit { Circuit }
 import ./devices { Reading }
+import ./lone_nodes { LoneNode }
 import ./newton
 import ./quantity
 
@@ -11,7 +13,8 @@ const max_believable_amps = 1e3
 const max_believable_reverse_volts = 1e3
 
 pub fn about(circuit: Circuit, point: OperatingPoint) -> List<Text> {
-  var messages = beyond_the_models(point.readings)
+  var messages = lone_nodes.find(circuit).map(lone => maybe_misspelled(circuit, lone))
+  messages.append(beyond_the_models(point.readings))
   if newton.is_unstable(circuit, point) {
     messages.push(
       "this balance is unstable: positive feedback would tip the circuit into another state"
@@ -19,6 +22,11 @@ pub fn about(circuit: Circuit, point: OperatingPoint) -> List<Text> {
   }
 
   messages
+}
+
+fn maybe_misspelled(circuit: Circuit, lone: LoneNode) -> Text {
+  (part, node) = (circuit.parts[lone.part].name, circuit.node_names[lone.node])
+  "only {part} is connected to node {node}: is a name misspelled?"
 }
 
 pub fn beyond_the_models(readings: [Reading]) -> List<Text> { readings.filter_map(strain) }

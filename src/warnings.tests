@@ -34,10 +34,12 @@ fn flip_flop(feedback: Str) -> Text {
 }
 
 test "a flip-flop's midpoint is unstable, unless its loop gain is below one" {
-  spare_source = each("", "\nV2 spare 0 1")
+  has_spare = each(false, true)
+  spare_source = if has_spare { "\nV2 spare 0 1" } else { "" }
+  lone: List<Str> = if has_spare { ["only V2 is connected to node spare"] } else { [] }
   expect warnings_for(flip_flop("90k") + spare_source).map(text => text.cut(':').0)
-    == ["this balance is unstable"]
-  expect warnings_for(flip_flop("110k") + spare_source).is_empty()
+    == lone + ["this balance is unstable"]
+  expect warnings_for(flip_flop("110k") + spare_source).map(text => text.cut(':').0) == lone
 }
 
 test "a flip-flop that has been tipped is stable" {

@@ -13,6 +13,14 @@ awk 'BEGIN {
 }' | "$PROGRAM" > out
 expect_line '^n25000 +2\.50000 V$'
 
+# 100,000 resistors that each lead from the supply to a node of their own. All get a warning.
+awk 'BEGIN {
+  print "V1 top 0 10"
+  for (i = 0; i < 100000; i++) print "R" i, "top n" i, "1k"
+}' | "$PROGRAM" > out
+[ "$(grep -c '^Warning' out)" = 100000 ]
+expect_line '^Warning: only R99999 is connected to node n99999: '
+
 # A 61 by 61 mesh, fed at opposite corners. Its middle is at half the supply.
 awk 'BEGIN {
   print "V1 n0_0 0 10\nV2 n60_60 0 0"
