@@ -286,3 +286,75 @@ test "a run that prints no voltages doesn't warn of a lone node" with scenarios 
       == refusal("no conducting path to ground from nodes x, y")
   })
 }
+
+test "a switch that's hard on is saturated, even at a microamp" with scenarios {
+  input = """
+    V1 p 0 3
+    RC p c 2.2meg
+    RB p b 22meg
+    Q1 c b 0 npn
+    """
+  stdout = """
+    Node     Voltage
+    p      3.00000 V
+    c     70.8259 mV
+    b     487.437 mV
+
+    Part    Voltage      Current        Power
+    V1    3.00000 V  -1.44565 uA  -4.33695 uW
+    RC    2.92917 V   1.33144 uA   3.90003 uW
+    RB    2.51256 V   114.207 nA   286.953 nW
+
+    Transistor      Region         Vbe         Vce          Ib          Ic           Ie       Power
+    Q1          saturation  487.437 mV  70.8259 mV  114.207 nA  1.33144 uA  -1.44565 uA  149.969 nW
+
+    Solved directly.
+
+    """
+  with_tool(() => {
+    expect run_command("", input: input) == CommandResult { stdout }
+  })
+}
+
+test "at low currents, the edge of saturation moves with both gains" with scenarios {
+  input = """
+    VB b 0 -0.5
+    VL b2 0 -0.4
+    V1 c1 0 -0.175
+    V2 c2 0 -0.182
+    V3 c3 0 -0.05
+    Q1 c1 b 0 pnp
+    Q2 c2 b 0 pnp
+    Q3 c1 b 0 pnp br=2
+    Q4 c2 b 0 pnp bf=200
+    Q5 c3 b2 0 pnp
+    """
+  stdout = """
+    Node      Voltage
+    b     -500.000 mV
+    b2    -400.000 mV
+    c1    -175.000 mV
+    c2    -182.000 mV
+    c3    -50.0000 mV
+
+    Part      Voltage     Current        Power
+    VB    -500.000 mV  95.6665 nA  -47.8333 nW
+    VL    -400.000 mV  8.05129 nA  -3.22051 nW
+    V1    -175.000 mV  4.96119 uA  -868.208 nW
+    V2    -182.000 mV  4.96247 uA  -903.170 nW
+    V3    -50.0000 mV  36.9804 nA  -1.84902 nW
+
+    Transistor      Region          Vbe          Vce           Ib           Ic          Ie       Power
+    Q1          saturation  -500.000 mV  -175.000 mV  -27.7213 nA  -2.47988 uA  2.50760 uA  447.839 nW
+    Q2              active  -500.000 mV  -182.000 mV  -27.0421 nA  -2.48124 uA  2.50828 uA  465.106 nW
+    Q3              active  -500.000 mV  -175.000 mV  -26.2891 nA  -2.48131 uA  2.50760 uA  447.374 nW
+    Q4          saturation  -500.000 mV  -182.000 mV  -14.6141 nA  -2.48124 uA  2.49585 uA  458.892 nW
+    Q5              cutoff  -400.000 mV  -50.0000 mV  -8.05129 nA  -36.9804 nA  45.0317 nA  5.06954 nW
+
+    Solved directly.
+
+    """
+  with_tool(() => {
+    expect run_command("", input: input) == CommandResult { stdout }
+  })
+}
