@@ -1,5 +1,6 @@
 // Which operating region a transistor is in.
 
+import ./circuit { Transistor }
 import ./devices { Reading, collector_junction, emitter_junction }
 
 pub table Region | label: Str {
@@ -13,22 +14,24 @@ pub table Region | label: Str {
 // silicon. A fixed voltage wouldn't suit both germanium and silicon.
 const turn_on_current = 100e-9
 
-spec fn is_in(region: Region, emitter_amps: F64, collector_amps: F64) -> Bool {
+spec fn is_in(region: Region, model: Transistor, emitter_amps: F64, collector_amps: F64) -> Bool {
+  has_a_tenth = collector_amps > 0.0
+    and collector_amps / model.reverse_gain >= emitter_amps / model.forward_gain / 10.0
   match region {
     :cutoff => emitter_amps < 100e-9 and collector_amps < 100e-9
-    :active => emitter_amps >= 100e-9 and collector_amps < 100e-9
-    :saturation => emitter_amps >= 100e-9 and collector_amps >= 100e-9
+    :active => emitter_amps >= 100e-9 and collector_amps < 100e-9 and not has_a_tenth
+    :saturation => emitter_amps >= 100e-9 and (collector_amps >= 100e-9 or has_a_tenth)
     :reverse_active => emitter_amps < 100e-9 and collector_amps >= 100e-9
   }
 }
 
 // Takes the current that each junction injects.
-fn classify(emitter_amps: F64, collector_amps: F64) -> Region {
+fn classify(model: Transistor, emitter_amps: F64, collector_amps: F64) -> Region {
   require not emitter_amps.is_nan(), not collector_amps.is_nan()
 
   // The transistor is in the region that's returned, and in no other.
   claim every region: Region {
-    is_in(region, emitter_amps, collector_amps) == (region == result)
+    is_in(region, model, emitter_amps, collector_amps) == (region == result)
   }
 
   // A collector junction that's reverse-biased never makes a transistor look saturated.
@@ -45,13 +48,17 @@ fn classify(emitter_amps: F64, collector_amps: F64) -> Region {
 // Returns none for a part that isn't a transistor.
 pub fn region_of(reading: Reading) -> Region? {
   claim (result is not none) == (reading.part.device is :transistor(_))
-  claim if result is some(found) {
+  claim if result is some(found) and reading.part.device is :transistor(model) {
     every region: Region {
-      is_in(region, reading.injection(emitter_junction), reading.injection(collector_junction))
-        == (region == found)
+      is_in(
+        region,
+        model,
+        reading.injection(emitter_junction),
+        reading.injection(collector_junction),
+      ) == (region == found)
     }
   }
 
-  if reading.part.device is not :transistor(_) { return none }
-  classify(reading.injection(emitter_junction), reading.injection(collector_junction))
+  :transistor(model) = reading.part.device else return none
+  classify(model, reading.injection(emitter_junction), reading.injection(collector_junction))
 }

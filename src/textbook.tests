@@ -197,9 +197,11 @@ fn check_lone_nodes(elements: [Element], names: [Text], v: [F64], printed: Str) 
 
 fn region(q: Bipolar, v: [F64]) -> Str {
   threshold = thermal * (100e-9 / 3e-15 + 1.0).ln()
-  is_collector_on = q.sign * (v[q.b] - v[q.c]) >= threshold
-  if q.sign * (v[q.b] - v[q.e]) >= threshold {
-    if is_collector_on { "saturation" } else { "active" }
+  (vbe, vbc) = (q.sign * (v[q.b] - v[q.e]), q.sign * (v[q.b] - v[q.c]))
+  is_collector_on = vbc >= threshold
+  if vbe >= threshold {
+    has_a_tenth = ((vbc / thermal).exp() - 1.0) / 2.0 >= 0.1 * ((vbe / thermal).exp() - 1.0) / q.gain
+    if is_collector_on or has_a_tenth { "saturation" } else { "active" }
   } else {
     if is_collector_on { "reverse-active" } else { "cutoff" }
   }
