@@ -1,7 +1,6 @@
 # Notes
 
 ## Open questions about the spec
-- **Where does one operating region end and the next begin?** The spec doesn't say. A junction counts as on once it's forward-biased enough to inject 100 nA, which is about 0.42 V in small-signal silicon. Going by the sign of the voltage alone would call a transistor with 50 mV on its base "active". The price is that a transistor biased below 100 nA on purpose is called cut off, and a saturated one with under about 100 nA of base current to spare is called active, as one is with Ic = 1.3 uA, Ib = 114 nA and Vce = 71 mV. The alternative is to judge the collector's junction by its share of the base current.
 - **What is the tolerance?** A node's currents have to add up to within 1 fA plus a billionth of the largest of them, so that they add up as printed. The price is that a saturated transistor with more than about 1e16 A in its base, which takes some 2 V straight across it, may get no answer. The message then names the junctions that are overdriven.
 - **Should an unstable balance be printed at all?** The spec asks only for a balance, so a flip-flop's midpoint is printed, with a warning and exit code 0. The warning misses oscillation, and an even number of unstable stages that are joined by more than ideal supplies, such as two flip-flops behind one supply resistor. The alternative is to nudge every answer and let it settle, which is slower and picks a side.
 - **Is `is=100a` amps or attoamps?** It's read as 100 A, since case doesn't matter in a unit. Some SPICE dialects mean atto by it, so it could be refused, as `1M` is.
@@ -11,7 +10,7 @@
 1. I'm never shown voltages unless the currents balance at every node, in the circuit as I listed it.
 2. A node with no conducting path to ground is refused by name, and no other node is blamed.
 3. A loop of voltage sources is refused, with the names of the sources in it.
-4. Each transistor is in exactly one operating region.
+4. Each transistor is in exactly one operating region, and one whose collector junction isn't forward-biased is never called saturated.
 5. I'm told of every part that dissipates more than its rating, and of no other.
 6. Nothing that I wrote is ignored or guessed at: a line is understood, or refused by its number.
 7. Whenever I'm shown voltages, I'm warned of every node but ground that only one part is connected to, and no other node gets that warning.

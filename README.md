@@ -81,7 +81,10 @@ code doesn't change.
 Diodes follow Shockley's equation and transistors the Ebers-Moll model, at 27 °C, with no series
 resistance or breakdown. A junction is on once it injects 100 nA (0.42 V with the default `is`). A
 transistor is in `cutoff` with neither junction on, `active` with only the emitter's,
-`reverse-active` with only the collector's, and in `saturation` with both.
+`reverse-active` with only the collector's, and in `saturation` with both. Where the emitter's
+junction is on, the collector's also counts as on if what it injects, divided by `br`, is at least a
+tenth of what the emitter's injects, divided by `bf`. With the default constants, that's below a Vce
+of about 179 mV. Leakage is no part of what a junction injects.
 
 ## What's proved, checked and tested
 
@@ -108,7 +111,8 @@ billionth, and no power overflows. An answer that fails this check is dropped. I
 - The nodes that are found to have only one part are exactly those, other than ground, that do. Each
   is found once, in order, with that part. That each then gets its warning is only tested.
 - Every transistor gets a region, and the currents that its junctions inject fit that region's
-  definition and no other. Working out those currents is only tested.
+  definition and no other. None is saturated unless its collector's junction injects a forward
+  current. Working out those currents is only tested, as is that they take a forward bias.
 - Every part that's a millionth over its rating is found, for ratings from 1e-30 to 1e30 W, and no
   part that's within its rating is. A run that prints its report counts as solved if none was found,
   and as overloaded otherwise. Working out the power is only tested.

@@ -39,10 +39,19 @@ fn classify(model: Transistor, emitter_amps: F64, collector_amps: F64) -> Region
 
   match (emitter_amps >= turn_on_current, collector_amps >= turn_on_current) {
     (false, false) => :cutoff
+    (true, false) if is_draining_the_base(model, emitter_amps, collector_amps) => :saturation
     (true, false) => :active
     (true, true) => :saturation
     (false, true) => :reverse_active
   }
+}
+
+// Whether the collector's junction is forward-biased, and draws at least a tenth as much from the
+// base as the emitter's does. A switch at a microamp is hard on long before that's 100 nA.
+fn is_draining_the_base(model: Transistor, emitter_amps: F64, collector_amps: F64) -> Bool {
+  collector_share = collector_amps / model.reverse_gain
+  emitter_share = emitter_amps / model.forward_gain
+  collector_amps > 0.0 and collector_share >= emitter_share / 10.0
 }
 
 // Returns none for a part that isn't a transistor.
@@ -58,6 +67,8 @@ pub fn region_of(reading: Reading) -> Region? {
       ) == (region == found)
     }
   }
+
+  claim if result == :saturation { reading.injection(collector_junction) > 0.0 }
 
   :transistor(model) = reading.part.device else return none
   classify(model, reading.injection(emitter_junction), reading.injection(collector_junction))

@@ -33,6 +33,17 @@ test "silicon turns on near 0.42 V, and germanium much sooner" {
   expect region_at(0.2, 5.0, "is=100n") == :active
 }
 
+test "at low currents, saturation begins below a Vce of about 179 mV" {
+  base = each(0.42, 0.5, 0.58)
+  expect region_at(base, 0.178) == :saturation
+  expect region_at(base, 0.179) == :active
+}
+
+test "the collector's share doesn't count while the emitter's junction is off" {
+  expect region_at(0.41, each(0.05, 0.0)) == :cutoff
+  expect region_at(0.41, -0.05) == :reverse_active
+}
+
 const model = Transistor {
   polarity: :npn,
   saturation_current: 1e-14,

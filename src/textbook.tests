@@ -200,7 +200,8 @@ fn region(q: Bipolar, v: [F64]) -> Str {
   (vbe, vbc) = (q.sign * (v[q.b] - v[q.e]), q.sign * (v[q.b] - v[q.c]))
   is_collector_on = vbc >= threshold
   if vbe >= threshold {
-    has_a_tenth = ((vbc / thermal).exp() - 1.0) / 2.0 >= 0.1 * ((vbe / thermal).exp() - 1.0) / q.gain
+    has_a_tenth =
+      ((vbc / thermal).exp() - 1.0) / 2.0 >= 0.1 * ((vbe / thermal).exp() - 1.0) / q.gain
     if is_collector_on or has_a_tenth { "saturation" } else { "active" }
   } else {
     if is_collector_on { "reverse-active" } else { "cutoff" }
