@@ -358,3 +358,38 @@ test "at low currents, the edge of saturation moves with both gains" with scenar
     expect run_command("", input: input) == CommandResult { stdout }
   })
 }
+
+test "a current that could be in amps or attoamps is refused" with scenarios {
+  advice = "is ambiguous: write 1A for an amp, or 1e-18 for an attoamp"
+  with_tool(() => {
+    expect run_command("", input: "V1 p 0 5\nR1 p a 1k\nD1 a 0 is=100a\n")
+      == refusal("line 3: 100a {advice}")
+    expect run_command("", input: "I1 0 a 2a\nR1 a 0 1\n") == refusal("line 1: 2a {advice}")
+  })
+}
+
+test "a capital A, or any a after a multiplier, is still amps" with scenarios {
+  input = """
+    I1 0 a 2A
+    R1 a 0 1
+    I2 0 b 2ma
+    D1 b 0 is=1e-14A
+    """
+  stdout = """
+    Node     Voltage
+    a      2.00000 V
+    b     673.046 mV
+
+    Part      Voltage     Current        Power
+    I1     -2.00000 V   2.00000 A   -4.00000 W
+    R1      2.00000 V   2.00000 A    4.00000 W
+    I2    -673.046 mV  2.00000 mA  -1.34609 mW
+    D1     673.046 mV  2.00000 mA   1.34609 mW
+
+    Solved directly.
+
+    """
+  with_tool(() => {
+    expect run_command("", input: input) == CommandResult { stdout }
+  })
+}
