@@ -213,3 +213,47 @@ test "every spelling of a name means the same node, part or model" {
   expect complaint(".model {one} d\nD1 a 0 {other}") == "accepted"
   expect complaint(".model {one} d\n.model {other} d").starts_with("2: there's already a model")
 }
+
+// What other simulators multiply a number by. They go by the start of its suffix.
+fn spice_scale(suffix: Str) -> F64 {
+  scales = [
+    ("meg", 1e6),
+    ("mil", 25.4e-6),
+    ("a", 1e-18),
+    ("f", 1e-15),
+    ("p", 1e-12),
+    ("n", 1e-9),
+    ("u", 1e-6),
+    ("m", 1e-3),
+    ("k", 1e3),
+    ("g", 1e9),
+    ("t", 1e12),
+  ]
+  scales.first_where(((start, _)) => suffix.starts_with(start))?.1 else 1.0
+}
+
+test "a lower-case suffix means what it does in other simulators, or is refused" {
+  // The # stands for a number, in each place that one can go.
+  template = each(
+    "R1 a 0 #",
+    "V1 a 0 #",
+    "I1 a 0 #",
+    "I1 a 0 dc -#",
+    "R1 a 0 1 pmax=#",
+    "D1 a 0 is=#",
+    "D1 a 0 n=#",
+    "Q1 c b 0 npn is=#",
+    "Q1 c b 0 npn bf=#",
+    "Q1 c b 0 npn br=#",
+    "Q1 c b 0 npn vaf=#",
+    ".model m d is=#\nD1 a 0 m",
+    ".model m pnp (is=#)\nQ1 c b 0 m",
+  )
+  letters = "abcdefghijklmnopqrstuvwxyz".chars.map(letter => "{letter}")
+  for start in letters + ["meg", "mil"] {
+    for end in letters + ["", "A", "ohm"] {
+      read = parse(template.replace("#", "1{start}{end}")) catch _ { continue }
+      expect read == parse(template.replace("#", "{spice_scale(start + end)}"))
+    }
+  }
+}
