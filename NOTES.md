@@ -3,7 +3,6 @@
 ## Open questions about the spec
 - **What is the tolerance?** A node's currents have to add up to within 1 fA plus a billionth of the largest of them, so that they add up as printed. The price is that a saturated transistor with more than about 1e16 A in its base, which takes some 2 V straight across it, may get no answer. The message then names the junctions that are overdriven.
 - **Should an unstable balance be printed at all?** The spec asks only for a balance, so a flip-flop's midpoint is printed, with a warning and exit code 0. The warning misses oscillation, and an even number of unstable stages that are joined by more than ideal supplies, such as two flip-flops behind one supply resistor. The alternative is to nudge every answer and let it settle, which is slower and picks a side.
-- **Is `is=100a` amps or attoamps?** It's read as 100 A, since case doesn't matter in a unit. Some SPICE dialects mean atto by it, so it could be refused, as `1M` is.
 - **Does a reverse-biased junction conduct?** Yes: each junction leaks 1 pS, as in SPICE, so it counts as a path to ground. A current source doesn't.
 
 ## Rules that must always hold

@@ -75,7 +75,8 @@ code doesn't change.
 - Ground is `0` or `gnd`. Case doesn't matter in names. `*` begins a comment line, and `;` a comment
   at the end of one. `.op` and `.end` are allowed, but unlike in SPICE there's no title line.
 - A number may end in `f p n u m k meg g t`, and then in its unit (`V A ohm W`). `1M` is refused,
-  since SPICE means milli by it and people mean mega.
+  since SPICE means milli by it and people mean mega. So is a current with a lower-case `a` straight
+  after its number, which other simulators read as atto: write `100A` or `100e-18`, and not `100a`.
 - Leave capacitors out, and list an inductor as a source of 0 V.
 
 Diodes follow Shockley's equation and transistors the Ebers-Moll model, at 27 °C, with no series

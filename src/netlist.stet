@@ -292,6 +292,7 @@ fn read_number(word: Str, unit: Unit) -> F64 {
     fail mistake(match e {
       :not_a_number => "{word} isn't a number such as 4.7k{unit.symbol} or 1e-3"
       :ambiguous_m => "{word} is ambiguous: write meg for mega, or m for milli"
+      :ambiguous_a => "{word} is ambiguous: write 1A for an amp, or 1e-18 for an attoamp"
       :too_small => "{word} is too close to zero to work with"
     })
   }

@@ -11,7 +11,7 @@ pub table Unit | symbol: Str | floor: F64 {
   ratio        | ""          | 1e-15
 }
 
-pub type BadNumber = not_a_number | ambiguous_m | too_small
+pub type BadNumber = not_a_number | ambiguous_m | ambiguous_a | too_small
 
 // SPICE's multipliers, in lower case, with their powers of ten.
 table multiplier_power(multiplier: Str) -> Int? {
@@ -37,6 +37,10 @@ const zero_characters = ascii_set("0+-.")
 pub fn parse(word: Str, unit: Unit) -> F64 {
   end = word.skip(0, decimal_characters)
   number = word[..end].to_float() else fail BadNumber.not_a_number
+
+  // Other simulators read a as atto, and people may mean amps.
+  if unit == :amps and word.get(end) is some('a') { fail BadNumber.ambiguous_a }
+
   suffix = word[end..].lower_ascii()
   power =
     multiplier_power(suffix.trim_suffix(unit.symbol.lower_ascii())) else fail BadNumber.not_a_number

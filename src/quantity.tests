@@ -33,6 +33,13 @@ test "a capital M is refused, since it could be milli or mega" {
   expect parse(each("1M", "1Mohm"), :ohms) fails :ambiguous_m
 }
 
+test "a lower-case a straight after a current's number is refused, as it could be amps or atto" {
+  word = each("100a", "-2.5a", "2.a", "0a", "1e-14a", "100aA")
+  expect parse(word, :amps) fails :ambiguous_a
+  expect parse(word, each(Unit.volts, :ohms, :watts, :ratio)) fails :not_a_number
+  expect parse(each("2ma", "2mA", "2e-3A"), :amps) == 2e-3
+}
+
 test "six digits are written, with a prefix" {
   expect format(12.0, :volts) == "12.0000 V"
   expect format(-0.00123456789, :amps) == "-1.23457 mA"
