@@ -1,9 +1,7 @@
 # Notes
 
 ## Open questions about the spec
-- **What is the tolerance?** A node's currents have to add up to within 1 fA plus a billionth of the largest of them, so that they add up as printed. The price is that a saturated transistor with more than about 1e16 A in its base, which takes some 2 V straight across it, may get no answer. The message then names the junctions that are overdriven.
-- **Should an unstable balance be printed at all?** The spec asks only for a balance, so a flip-flop's midpoint is printed, with a warning and exit code 0. The warning misses oscillation, and an even number of unstable stages that are joined by more than ideal supplies, such as two flip-flops behind one supply resistor. The alternative is to nudge every answer and let it settle, which is slower and picks a side.
-- **Does a reverse-biased junction conduct?** Yes: each junction leaks 1 pS, as in SPICE, so it counts as a path to ground. A current source doesn't.
+None.
 
 ## Rules that must always hold
 1. I'm never shown voltages unless the currents balance at every node, in the circuit as I listed it.
@@ -15,6 +13,7 @@
 7. Whenever I'm shown voltages, I'm warned of every node but ground that only one part is connected to, and no other node gets that warning.
 
 ## Other rules that a user would notice
+- Each junction leaks 1 pS, as in SPICE, so it's a path to ground whichever way it's biased. A current source isn't one.
 - Floating nodes and a loop of sources are reported together. Of several loops, one is named at a time.
 - Voltage sources in a loop are refused even if their voltages agree.
 - A resistance and every constant must be above zero. A constant that the model doesn't have, such as `rs` in a vendor's model, is refused.
@@ -25,8 +24,9 @@
 - Apart from those, mistakes in `.model` lines are reported before those in other lines. Only comments may follow `.end`.
 - An accented letter in a name may be typed as one character or two.
 - A part that's exactly at its rating isn't over it. A source counts only the power that it takes in.
+- A node's currents have to add up to within 1 fA plus a billionth of the largest of them, so that they add up as printed. So a saturated transistor with some 2 V or more straight across its base may get no answer: the exit code is 3, and the overdriven junction is named.
 - A circuit has no answer if a voltage, a current or a power would be over about 1e308.
 - Values have six significant digits. Less than 1 pV, 1 fA or 1 fW is printed as 0.
 - The warnings of nodes with only one part come in the node table's order, above any other warnings. They spell names as the tables do, and a run that prints no voltages has none.
 - A junction that carries over 1 kA, or is reverse-biased by over 1 kV, gets a warning, which doesn't change the exit code.
-- A circuit with several steady states, such as a flip-flop, gets one of them. If that one is unstable there's a warning. Stages that share only ground and ideal supplies are judged one at a time.
+- A circuit with several steady states, such as a flip-flop, gets one of them. An unstable one is still printed, with a warning that doesn't change the exit code. README.md gives that check's limit. Stages that share only ground and ideal supplies are judged one at a time.

@@ -52,6 +52,10 @@ code doesn't change.
 
     Warning: only R2 is connected to node bsae: is a name misspelled?
 
+A balance that's found to be unstable, such as a flip-flop's midpoint, is printed with a warning too.
+But **no warning doesn't mean stable.** Stability depends on capacitances that the netlist doesn't
+give. The check misses oscillation, and can miss two unstable stages behind one supply resistor.
+
 | Exit code | Meaning |
 |-|-|
 | 0 | Solved |
