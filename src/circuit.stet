@@ -1,11 +1,13 @@
 // A circuit as its designer listed it. Values are in volts, amps, ohms and watts.
 
+import ./temperature { Warmth, standard_warmth }
+
 // A position in `Circuit.node_names`.
 pub type Node = Int
 
 pub const ground = 0
 
-pub data Diode { saturation_current: F64, emission: F64 }
+pub data Diode { saturation_current: F64, emission: F64, warmth: Warmth = standard_warmth }
 
 pub type Polarity = npn | pnp
 
@@ -16,6 +18,7 @@ pub data Transistor {
   forward_gain: F64,
   reverse_gain: F64,
   early_voltage: F64,
+  warmth: Warmth = standard_warmth,
 }
 
 // The positions of a transistor's pins.
@@ -31,6 +34,16 @@ pub type Device =
   | current_source(F64)
   | diode(Diode)
   | transistor(Transistor)
+
+// The same device at this temperature, whatever it was at before.
+pub fn Device.at_temperature(self, celsius: F64) -> Device {
+  match self {
+    :diode(diode) => :diode(Diode { ..diode, warmth: Warmth(celsius, diode.emission) })
+    :transistor(transistor) =>
+      :transistor(Transistor { ..transistor, warmth: Warmth(celsius, 1.0) })
+    :resistor(_) | :voltage_source(_) | :current_source(_) => self
+  }
+}
 
 // `rating` is the most power that the part may dissipate.
 pub data Part { name: Text, pins: List<Node>, device: Device, rating: F64? = none }

@@ -1,7 +1,7 @@
 // The currents that each part passes at given voltages.
 
 import ./circuit { Node, Part, Transistor, base, collector, emitter }
-import ./junctions { Junction, leakage, thermal_voltage }
+import ./junctions { Junction, leakage }
 import ./wide { Wide }
 
 // `current` flows from the node into the part.
@@ -74,8 +74,8 @@ pub fn junctions_of(part: Part) -> List<Junction> {
       Junction {
         anode: 0,
         cathode: 1,
-        saturation_current: diode.saturation_current,
-        scale: diode.emission * thermal_voltage,
+        saturation_current: diode.saturation_current * diode.warmth.saturation_factor,
+        scale: diode.emission * diode.warmth.thermal_voltage,
       },
     ]
     :transistor(transistor) => [
@@ -94,8 +94,8 @@ fn base_junction(transistor: Transistor, other_pin: Int, gain: F64) -> Junction 
   Junction {
     anode,
     cathode,
-    saturation_current: transistor.saturation_current,
-    scale: thermal_voltage,
+    saturation_current: transistor.saturation_current * transistor.warmth.saturation_factor,
+    scale: transistor.warmth.thermal_voltage,
     gain,
   }
 }

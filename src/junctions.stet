@@ -2,9 +2,6 @@
 
 import ./wide { Wide }
 
-// kT/q at 27 °C, which is SPICE's nominal temperature.
-pub const thermal_voltage = 1.380649e-23 * 300.15 / 1.602176634e-19
-
 // Every junction leaks this many siemens, like SPICE's GMIN. Without it, nothing would fix the
 // voltage between two junctions that are both off.
 pub const leakage = 1e-12

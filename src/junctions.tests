@@ -1,3 +1,6 @@
+import ./temperature
+
+const thermal_voltage = temperature.standard_warmth.thermal_voltage
 const silicon = Junction { anode: 0, cathode: 1, saturation_current: 1e-14, scale: thermal_voltage }
 
 fn amps_at(volts: F64) -> F64 { silicon.current(Wide(volts)).float() }

@@ -393,3 +393,38 @@ test "a capital A, or any a after a multiplier, is still amps" with scenarios {
     expect run_command("", input: input) == CommandResult { stdout }
   })
 }
+
+test "one temperature changes the junctions, and makes no corners" with scenarios {
+  input = """
+    .temp 85
+    V1 p 0 9
+    R1 p a 2.2k
+    D1 a 0 is=2n n=1.8
+    R2 p e 4.7k
+    Q1 c a e pnp
+    R3 c 0 330
+    """
+  stdout = """
+    Node     Voltage
+    p      9.00000 V
+    a     572.990 mV
+    e      1.13942 V
+    c     546.449 mV
+
+    Part     Voltage      Current        Power
+    V1     9.00000 V  -5.50292 mA  -49.5263 mW
+    R1     8.42701 V   3.83046 mA   32.2793 mW
+    D1    572.990 mV   3.84702 mA   2.20430 mW
+    R2     7.86058 V   1.67246 mA   13.1465 mW
+    R3    546.449 mV   1.65591 mA   904.868 uW
+
+    Transistor  Region          Vbe          Vce           Ib           Ic          Ie       Power
+    Q1          active  -566.426 mV  -592.967 mV  -16.5590 uA  -1.65591 mA  1.67246 mA  991.277 uW
+
+    Solved directly.
+
+    """
+  with_tool(() => {
+    expect run_command("", input: input) == CommandResult { stdout }
+  })
+}

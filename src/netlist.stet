@@ -49,6 +49,10 @@ type Model { family: Family, constants: Constants = Map() }
 
 const default_saturation_current = 1e-14
 
+// The limits of a temperature, in °C.
+const coldest = -100.0
+const hottest = 200.0
+
 // What has been read so far. Names are compared by `name_key`, and keep their first spelling.
 type Draft {
   node_names: List<Text> = ["0"],
@@ -57,6 +61,7 @@ type Draft {
   part_names: Set<Text> = Set(),
   // Each family is also a model, with the default constants.
   models: Map<Text, Model> = Map.of(Family.all, family => (family.name, Model { family })),
+  temperature: F64? = none,
   has_ended: Bool = false,
 }
 
@@ -77,6 +82,10 @@ pub fn parse(text: Str) -> Circuit {
   for_each_line(lines, (first, rest) => draft.read_line(first, rest))
 
   if draft.parts.is_empty() { fail BadNetlist.no_parts }
+  if draft.temperature is some(celsius) {
+    for edit part in draft.parts { part.device = part.device.at_temperature(celsius) }
+  }
+
   Circuit { node_names: draft.node_names, parts: draft.parts }
 }
 
@@ -125,9 +134,25 @@ fn Draft.read_line(edit self, first: Str, rest: [Text]) {
   match first.lower_ascii() {
     ".op" | ".end" if rest.size > 0 => fail mistake("nothing may follow {first} on its line")
     ".op" | ".model" => {}
+    ".temp" => @read_temperature(rest)
     ".end" => @has_ended = true
     else => @read_part(first, rest)
   }
+}
+
+// `rest` is what follows ".temp".
+fn Draft.read_temperature(edit self, rest: [Text]) {
+  if @temperature is not none { fail mistake("there's already a .temp line") }
+  [word] = rest else fail mistake("expected .temp CELSIUS")
+  @temperature = read_celsius(word)
+}
+
+fn read_celsius(word: Str) -> F64 {
+  not_celsius =
+    mistake("a temperature is a plain number from {coldest} to {hottest}, and {word} isn't")
+  if not quantity.is_plain(word) or word.to_float() is none { fail not_celsius }
+  celsius = read_number(word, :ratio)
+  if coldest <= celsius <= hottest { celsius } else { fail not_celsius }
 }
 
 fn Draft.read_part(edit self, name: Str, rest: [Text]) {

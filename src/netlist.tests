@@ -257,3 +257,25 @@ test "a lower-case suffix means what it does in other simulators, or is refused"
     }
   }
 }
+
+test "the temperature may be set anywhere, and is 27 otherwise" {
+  (diode, transistor) = ("D1 a k n=2\n", "Q1 c b e m\n.model m pnp\n")
+  expect parse(diode + ".TEMP 85\n" + transistor) == parse(".temp +8.5e1\n" + diode + transistor)
+  expect parse(diode + transistor + ".temp 85") == parse(".temp 85\n" + diode + transistor)
+  expect parse(diode + transistor + ".temp 27") == parse(diode + transistor)
+  expect first_device(diode + ".temp 85") != first_device(diode)
+}
+
+test "a temperature is a plain number from -100 to 200" {
+  expect complaint("R1 a 0 1\n.temp {each("-100", "0", "200")}") == "accepted"
+
+  word = each("-100.001", "200.001", "85C", "0.1k", "300m", "5%", "nan", "inf", "1e", "-", "1,5")
+  expect complaint("R1 a 0 1\n.temp {word}")
+    == "2: a temperature is a plain number from -100 to 200, and {word} isn't"
+}
+
+test "a .temp line that's empty, repeated or after the end is refused" {
+  expect complaint(each(".temp", ".temp 0 70", ".temp = 27")).starts_with("1: expected .temp ")
+  expect complaint(".temp 27\nR1 a 0 1\n.temp 27") == "3: there's already a .temp line"
+  expect complaint("R1 a 0 1\n.end\n.temp 27") == "3: only comments may follow .end"
+}

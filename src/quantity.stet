@@ -59,6 +59,9 @@ pub fn parse(word: Str, unit: Unit) -> F64 {
   value
 }
 
+// Whether the word has nothing after its decimal, such as a multiplier or a unit.
+pub fn is_plain(word: Str) -> Bool { word.skip(0, decimal_characters) == word.size }
+
 fn is_written_as_zero(word: Str) -> Bool {
   not (word.get(word.skip(0, zero_characters)) is some('1'..='9'))
 }
