@@ -35,6 +35,17 @@ pub type Device =
   | diode(Diode)
   | transistor(Transistor)
 
+// The same device with another resistance, voltage, current or forward gain.
+pub fn Device.with_value(self, value: F64) -> Device {
+  match self {
+    :resistor(_) => :resistor(value)
+    :voltage_source(_) => :voltage_source(value)
+    :current_source(_) => :current_source(value)
+    :transistor(transistor) => :transistor(Transistor { ..transistor, forward_gain: value })
+    :diode(_) => panic("only the temperature varies a diode")
+  }
+}
+
 // The same device at this temperature, whatever it was at before.
 pub fn Device.at_temperature(self, celsius: F64) -> Device {
   match self {
@@ -49,7 +60,14 @@ pub fn Device.at_temperature(self, celsius: F64) -> Device {
 pub data Part { name: Text, pins: List<Node>, device: Device, rating: F64? = none }
   where pins.size == if device is :transistor(_) { 3 } else { 2 }
 
-pub data Circuit { node_names: List<Text>, parts: List<Part> }
+// A part is given by its position in `Circuit.parts`.
+pub type Subject = part(Int) | temperature
+
+// A part's value or the temperature, as it is at the corners.
+pub data Variation { subject: Subject, low: F64, high: F64 }
+
+// The parts are nominal. The variations are in the parts' order, with the temperature last.
+pub data Circuit { node_names: List<Text>, parts: List<Part>, variations: List<Variation> = [] }
   where node_names.size > ground and every part in parts {
     every pin in part.pins { 0 <= pin < node_names.size }
   }

@@ -1,7 +1,7 @@
 // Reads a netlist, which lists a part on each line in a small dialect of SPICE.
 
 import unicode
-import ./circuit { Circuit, Device, Diode, Node, Part, Polarity, Transistor, ground }
+import ./circuit { Circuit, Device, Diode, Node, Part, Polarity, Transistor, Variation, ground }
 import ./quantity { Unit }
 
 pub type BadNetlist = no_parts | bad_line(number: Int, message: Text)
@@ -25,8 +25,11 @@ table Constant       | key: Str | unit: Unit {
   saturation_current | "is"     | :amps
   emission           | "n"      | :ratio
   forward_gain       | "bf"     | :ratio
+  low_gain           | "bfmin"  | :ratio
+  high_gain          | "bfmax"  | :ratio
   reverse_gain       | "br"     | :ratio
   early_voltage      | "vaf"    | :volts
+  tolerance          | "tol"    | :ratio
   rating             | "pmax"   | :watts
 }
 
@@ -34,6 +37,8 @@ table takes(kind: Kind, constant: Constant) -> Bool {
   _           | :rating                          => true
   :diode      | :saturation_current or :emission => true
   :transistor | :saturation_current or :forward_gain or :reverse_gain or :early_voltage => true
+  :transistor | :low_gain or :high_gain          => true
+  :resistor or :voltage_source or :current_source | :tolerance => true
   _           | _                                => false
 }
 
@@ -53,6 +58,11 @@ const default_saturation_current = 1e-14
 const coldest = -100.0
 const hottest = 200.0
 
+// The low and the high of something that varies.
+type Limits = (F64, F64)
+
+type Temperature { nominal: F64, limits: Limits? = none }
+
 // What has been read so far. Names are compared by `name_key`, and keep their first spelling.
 type Draft {
   node_names: List<Text> = ["0"],
@@ -61,7 +71,8 @@ type Draft {
   part_names: Set<Text> = Set(),
   // Each family is also a model, with the default constants.
   models: Map<Text, Model> = Map.of(Family.all, family => (family.name, Model { family })),
-  temperature: F64? = none,
+  variations: List<Variation> = [],
+  temperature: Temperature? = none,
   has_ended: Bool = false,
 }
 
@@ -82,11 +93,14 @@ pub fn parse(text: Str) -> Circuit {
   for_each_line(lines, (first, rest) => draft.read_line(first, rest))
 
   if draft.parts.is_empty() { fail BadNetlist.no_parts }
-  if draft.temperature is some(celsius) {
-    for edit part in draft.parts { part.device = part.device.at_temperature(celsius) }
+  if draft.temperature is some(Temperature { nominal, limits }) {
+    for edit part in draft.parts { part.device = part.device.at_temperature(nominal) }
+    if limits is some((low, high)) {
+      draft.variations.push(Variation { subject: :temperature, low, high })
+    }
   }
 
-  Circuit { node_names: draft.node_names, parts: draft.parts }
+  Circuit { node_names: draft.node_names, parts: draft.parts, variations: draft.variations }
 }
 
 // An editor may show what follows any of these as a new line, though a comment would swallow it.
@@ -143,8 +157,15 @@ fn Draft.read_line(edit self, first: Str, rest: [Text]) {
 // `rest` is what follows ".temp".
 fn Draft.read_temperature(edit self, rest: [Text]) {
   if @temperature is not none { fail mistake("there's already a .temp line") }
-  [word] = rest else fail mistake("expected .temp CELSIUS")
-  @temperature = read_celsius(word)
+  @temperature = match rest {
+    [word] => Temperature { nominal: read_celsius(word) }
+    [first, second, third] => {
+      (low, nominal, high) = (read_celsius(first), read_celsius(second), read_celsius(third))
+      if not (low < nominal < high) { fail mistake("each temperature has to be above the last") }
+      Temperature { nominal, limits: (low, high) }
+    }
+    else => fail mistake("expected .temp CELSIUS, or .temp LOW NOMINAL HIGH")
+  }
 }
 
 fn read_celsius(word: Str) -> F64 {
@@ -166,9 +187,40 @@ fn Draft.read_part(edit self, name: Str, rest: [Text]) {
 
   var pins = List<Node>()
   for word in words[..kind.pin_count] { pins.push(@node_called(word)) }
-  constants = read_constants(kind, assignments)
-  (device, rating) = @read_device(kind, words[kind.pin_count..], constants)
-  @parts.push(Part { name, pins, device, rating })
+  own_constants = read_constants(kind, assignments)
+  (device, constants) = @read_device(kind, words[kind.pin_count..], own_constants)
+  if limits_of(device, constants) is some((low, high)) {
+    @variations.push(Variation { subject: :part(@parts.size), low, high })
+  }
+
+  @parts.push(Part { name, pins, device, rating: constants.get(:rating) })
+}
+
+// Returns none if the device doesn't vary.
+fn limits_of(device: Device, constants: Constants) -> Limits? {
+  match device {
+    :resistor(value) | :voltage_source(value) | :current_source(value) => {
+      tolerance = try constants.get(:tolerance)
+      (value * (1.0 - tolerance), value * (1.0 + tolerance))
+    }
+    :transistor(transistor) => gain_limits(transistor.forward_gain, constants)
+    :diode(_) => none
+  }
+}
+
+fn gain_limits(gain: F64, constants: Constants) -> Limits? {
+  if not constants.has(:low_gain) and not constants.has(:high_gain) { return none }
+
+  (low, high) = (constants.get(:low_gain) else gain, constants.get(:high_gain) else gain)
+  if low > gain {
+    fail mistake("bfmin can't be above bf, but they're {low} and {gain}")
+  }
+
+  if high < gain {
+    fail mistake("bfmax can't be below bf, but they're {high} and {gain}")
+  }
+
+  (low, high)
 }
 
 // The constants begin at the word before the first "=".
@@ -183,7 +235,11 @@ fn read_constants(kind: Kind, words: [Text]) -> Constants {
     [key, "=", value] = assignment else fail mistake("expected NAME=VALUE at {assignment[0]}")
     constant = constant_called(key, kind)
     if constants.has(constant) { fail mistake("{key} is given twice") }
-    constants[constant] = read_positive(value, constant.unit, key)
+    constants[constant] = if constant == :tolerance {
+      read_tolerance(value)
+    } else {
+      read_positive(value, constant.unit, key)
+    }
   }
 
   constants
@@ -224,8 +280,14 @@ fn Draft.node_called(edit self, name: Str) -> Node {
   node
 }
 
-// Returns the device and its rating. `words` are those between the pins and the constants.
-fn Draft.read_device(self, kind: Kind, words: [Text], constants: Constants) -> (Device, F64?) {
+// Returns the device and all of its constants, including its model's. `words` are those between the
+// pins and the constants.
+fn Draft.read_device(
+  self,
+  kind: Kind,
+  words: [Text],
+  take constants: Constants,
+) -> (Device, Constants) {
   device: Device = match kind {
     :resistor => :resistor(read_positive(value_word(kind, words), :ohms, "a resistance"))
     :voltage_source => :voltage_source(read_number(value_word(kind, words), :volts))
@@ -233,11 +295,11 @@ fn Draft.read_device(self, kind: Kind, words: [Text], constants: Constants) -> (
     :diode | :transistor => {
       var model = @model_for(kind, words)
       for constant, value in constants { model.constants[constant] = value }
-      return (model.device(), model.constants.get(:rating))
+      return (model.device(), model.constants)
     }
   }
 
-  (device, constants.get(:rating))
+  (device, constants)
 }
 
 fn value_word(kind: Kind, words: [Text]) -> Text {
@@ -330,4 +392,12 @@ fn read_positive(word: Str, unit: Unit, what: Str) -> F64 {
   }
 
   value
+}
+
+// Reads a percentage, and returns it as a fraction.
+fn read_tolerance(word: Str) -> F64 {
+  not_tolerance = mistake("tol has to be a percentage above 0% and below 100%, and {word} isn't")
+  number = word.strip_suffix("%") else fail not_tolerance
+  percent = quantity.parse(number, :ratio) catch _ { fail not_tolerance }
+  if 0.0 < percent < 100.0 { percent / 100.0 } else { fail not_tolerance }
 }

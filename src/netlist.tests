@@ -144,6 +144,9 @@ const strict_sample = """
   D1 b c led pmax=4
   Q1 a c 0 m
   Q2 c b a npn bf=25
+  R2 a c 33 tol=2.5%
+  Q3 c b a npn bfmin=40 bfmax=350
+  .temp -15 35 85
   """
 
 fn is_refused_or_different(edited: Str, line_number: Int) -> Bool {
@@ -240,10 +243,13 @@ test "a lower-case suffix means what it does in other simulators, or is refused"
     "I1 a 0 #",
     "I1 a 0 dc -#",
     "R1 a 0 1 pmax=#",
+    "R1 a 0 1 tol=#%",
     "D1 a 0 is=#",
     "D1 a 0 n=#",
     "Q1 c b 0 npn is=#",
     "Q1 c b 0 npn bf=#",
+    "Q1 c b 0 npn bfmin=#",
+    "Q1 c b 0 npn bfmax=#",
     "Q1 c b 0 npn br=#",
     "Q1 c b 0 npn vaf=#",
     ".model m d is=#\nD1 a 0 m",
@@ -278,4 +284,49 @@ test "a .temp line that's empty, repeated or after the end is refused" {
   expect complaint(each(".temp", ".temp 0 70", ".temp = 27")).starts_with("1: expected .temp ")
   expect complaint(".temp 27\nR1 a 0 1\n.temp 27") == "3: there's already a .temp line"
   expect complaint("R1 a 0 1\n.end\n.temp 27") == "3: only comments may follow .end"
+}
+
+test "three temperatures have to rise, and the middle one is nominal" {
+  expect first_device("D1 a k\n.temp -100 85 200") == first_device("D1 a k\n.temp 85")
+  expect complaint(".temp {each("27 27 70", "0 70 70", "70 27 0", "0 70 27", "-0 0 1")}")
+    == "1: each temperature has to be above the last"
+  expect complaint(".temp {each("-101 0 1", "0 1 201", "0 1C 2")}")
+    .starts_with("1: a temperature is")
+  expect complaint(".temp 0 1 2 3") == "1: expected .temp CELSIUS, or .temp LOW NOMINAL HIGH"
+}
+
+test "a tolerance is a percentage above 0 and below 100" {
+  part = each("R1", "V1", "I1")
+  expect complaint("{part} a 0 1 TOL = {each("0.001%", "99.999%")}") == "accepted"
+
+  for word in ["5", "0.05", "0%", "-5%", "100%", "1k%", "%", "5%%", "%5", "5V%", "nan%"] {
+    expect complaint("\n{part} a 0 1 tol={word}")
+      == "2: tol has to be a percentage above 0% and below 100%, and {word} isn't"
+  }
+}
+
+test "only resistors and sources have a tolerance, and only transistors a low and a high gain" {
+  line = each(
+    "D1 a k tol=5%",
+    "Q1 c b e npn tol=5%",
+    ".model m npn tol=5%",
+    "R1 a 0 1 bfmin=1",
+    "D1 a k bfmax=1",
+    ".model m d bfmin=1",
+  )
+  expect complaint(line).contains(" isn't one of this part's constants")
+  expect complaint(each("R1 a 0 5%", "R1 a 0 1 pmax=5%")).starts_with("1: 5% isn't a number")
+}
+
+test "gains that are out of order after a part's overrides are refused on its line" {
+  model = ".model m npn bf=200 bfmin=100 bfmax=400\n"
+  expect complaint(model + "Q1 c b e m bf=50")
+    == "2: bfmin can't be above bf, but they're 100 and 50"
+  expect complaint(model + "Q1 c b e m bfmax=199")
+    == "2: bfmax can't be below bf, but they're 199 and 200"
+  expect complaint(".model m npn bfmin=101\n\nQ1 c b e m").starts_with("3: bfmin can't be above")
+  expect complaint(".model m npn bfmin=0\nQ1 c b e m").starts_with("1: bfmin has to be above zero")
+
+  expect complaint(model + "Q1 c b e m bf={each(100, 400)}") == "accepted"
+  expect complaint(".model m npn bfmin=150\nQ1 c b e {each("m bf=200", "npn")}") == "accepted"
 }
