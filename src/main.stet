@@ -1,24 +1,26 @@
 // bias [FILE]
 //
-// Reads a netlist, and prints the circuit's steady state.
+// Reads a netlist, and prints the circuit's steady state, and how far it moves at the corners.
 
 import cli
 import io
 import printf
 import ./balance
 import ./circuit { Circuit }
+import ./corners
 import ./netlist
 import ./ratings
 import ./report
 import ./solver { BadWiring, NoBalance }
+import ./survey { UnsolvedCorner }
 
 // Apart from --help, all that goes to standard output is the report of a steady state of the
 // circuit that was read.
 claim before io.write_stdout(printed) {
-  any report.results(_, _) returned text { printed == text.bytes }
+  any report.results(_, _, _) returned text { printed == text.bytes }
 }
 
-claim before report.results(reported, solution) {
+claim before report.results(reported, solution, _) {
   any netlist.parse(_) returned listed {
     identical(reported, listed) and balance.is_point_of(solution.point, listed)
   }
@@ -68,14 +70,26 @@ fn run(options: Options) -> Exit {
   }
 
   listed = read_circuit(options.file)
-  solution = solver.solve(listed) catch e {
+  if listed.variations.size > corners.max_variations {
+    faults = report.wiring_faults(listed, solver.check_wiring(listed))
+    fail Stop { exit: :refused, messages: faults + [report.too_many_variations(listed)] }
+  }
+
+  (solution, surveyed) = {
+    nominal = solver.solve(listed)
+    (nominal, survey.of(listed, nominal.point))
+  } catch e {
     fail match e {
       BadWiring(wiring) => Stop { exit: :refused, messages: report.wiring_faults(listed, wiring) }
       NoBalance(failure) => Stop { exit: :no_balance, messages: report.no_balance(failure) }
+      UnsolvedCorner(unsolved) => Stop {
+        exit: :no_balance,
+        messages: report.unsolved_corner(listed, unsolved),
+      }
     }
   }
 
-  io.write_stdout(report.results(listed, solution)) catch e {
+  io.write_stdout(report.results(listed, solution, surveyed)) catch e {
     fail stop(:io_failed, "the output is incomplete: {e.text()}")
   }
 

@@ -428,3 +428,115 @@ test "one temperature changes the junctions, and makes no corners" with scenario
     expect run_command("", input: input) == CommandResult { stdout }
   })
 }
+
+test "the lowest and highest over every corner follow the nominal report" with scenarios {
+  input = """
+    VCC vcc 0 12 tol=5%
+    R1 vcc b 47k tol=5%
+    R2 b 0 10k tol=5%
+    RC vcc c 4.7k tol=5% pmax=250m
+    RE e 0 1k tol=5%
+    Q1 c b e small
+    .model small npn (bf=200 bfmin=100 bfmax=400 vaf=100 pmax=500m)
+    .temp -20 27 85
+    """
+  stdout = """
+    Node    Voltage
+    vcc   12.0000 V
+    b     2.05023 V
+    c     5.50944 V
+    e     1.38764 V
+
+    Part    Voltage      Current        Power
+    VCC   12.0000 V  -1.59267 mA  -19.1120 mW
+    R1    9.94977 V   211.697 uA   2.10634 mW
+    R2    2.05023 V   205.023 uA   420.345 uW
+    RC    6.49056 V   1.38097 mA   8.96328 mW
+    RE    1.38764 V   1.38764 mA   1.92556 mW
+
+    Transistor  Region         Vbe        Vce          Ib          Ic           Ie       Power
+    Q1          active  662.587 mV  4.12179 V  6.67398 uA  1.38097 mA  -1.38764 mA  5.69650 mW
+
+    Solved directly.
+
+    Over the nominal circuit and 128 corners:
+
+    Node     Lowest    Highest
+    vcc   11.4000 V  12.6000 V
+    b     1.74493 V  2.36724 V
+    c     3.26508 V  7.50819 V
+    e     1.02110 V  1.79698 V
+
+    Part  Lowest current  Highest current  Highest power
+    VCC      -2.10886 mA      -1.16741 mA    -13.3085 mW
+    R1        190.970 uA       235.403 uA     2.47427 mW
+    R2        179.398 uA       229.980 uA     533.699 uW
+    RC        972.200 uA       1.87952 mA     17.4211 mW
+    RE        981.474 uA       1.88413 mA     3.37245 mW
+
+    Transistor  Lowest Vce  Highest Vce   Lowest Ic  Highest Ic  Highest power
+    Q1           1.53848 V    6.29945 V  972.200 uA  1.87952 mA     7.28453 mW
+
+    """
+  with_tool(() => {
+    expect run_command("", input: input) == CommandResult { stdout }
+  })
+}
+
+test "a tolerance without its percent sign is refused" with scenarios {
+  with_tool(() => {
+    expect run_command("", input: "V1 a 0 5\nR1 a 0 1k tol=5\n")
+      == refusal("line 2: tol has to be a percentage above 0% and below 100%, and 5 isn't")
+  })
+}
+
+fn sixteen_varying_parts() -> Text {
+  var text = "V1 n0 0 10 tol=1%\n"
+  for i in 1..15 { text.add("R{i} n{i - 1} n{i} 1k tol=1%\n") }
+  text + "R15 n14 0 1k tol=1%\n"
+}
+
+test "over 16 things that vary are too many, whatever else is wrong" with scenarios {
+  input = sixteen_varying_parts() + each(".temp 0 27 70\n", "Q1 n0 n1 0 npn bfmin=50\n")
+  too_many = "too many things vary: 17, and the limit is 16"
+  with_tool(() => {
+    expect run_command("", input: input) == refusal(too_many)
+    expect run_command("", input: input + "V2 a 0 100\nD1 a 0") == refusal(too_many)
+    expect run_command("", input: input + "I1 0 lost 1m")
+      == refusal("no conducting path to ground from node lost\nbias: {too_many}")
+  })
+}
+
+test "no voltage is printed if a corner has no balance, and the first is named" with scenarios {
+  with_tool(() => {
+    failed = run_command("", input: "V1 a 0 12 tol=60%\nD1 a 0\nR1 a 0 1k tol=1%\n")
+    expect failed.exit_code == 3 and failed.stdout == ""
+    expect failed.stderr.starts_with("bias: at V1 high, R1 low: no steady state was found: ")
+    expect failed.stderr.contains("\nbias: at that point, a junction of D1 carries ")
+  })
+}
+
+test "no corner is named if the nominal circuit has no balance" with scenarios {
+  with_tool(() => {
+    expect run_command("", input: "V1 a 0 100 tol=99%\nD1 a 0")
+      == run_command("", input: "V1 a 0 100\nD1 a 0")
+  })
+}
+
+test "a table of corners that has no rows is left out" with scenarios {
+  stdout = """
+    Part  Voltage     Current  Power
+    I1        0 V  2.00000 mA    0 W
+
+    Solved directly.
+
+    Over the nominal circuit and 2 corners:
+
+    Part  Lowest current  Highest current  Highest power
+    I1        1.80000 mA       2.20000 mA            0 W
+
+    """
+  with_tool(() => {
+    expect run_command("", input: "I1 0 gnd 2m tol=10%") == CommandResult { stdout }
+  })
+}

@@ -4,16 +4,19 @@ import printf
 import unicode
 import ./balance { OperatingPoint }
 import ./circuit { Circuit, base, collector, emitter, ground }
+import ./corners
 import ./devices { Reading }
+import ./extremes { Extremes }
 import ./quantity
 import ./ratings
 import ./regions
 import ./solver { BadWiring, Method, NoBalance, Solution }
+import ./survey { Survey, UnsolvedCorner }
 import ./warnings
 
-pub fn results(circuit: Circuit, solution: Solution) -> Text {
+pub fn results(circuit: Circuit, solution: Solution, surveyed: Survey? = none) -> Text {
   point = solution.point
-  sections = [
+  var sections: List<Text> = [
     node_table(circuit, point),
     part_table(point.readings),
     transistor_table(point.readings),
@@ -21,6 +24,7 @@ pub fn results(circuit: Circuit, solution: Solution) -> Text {
     warning_lines(circuit, point),
     method_line(solution.method),
   ]
+  if surveyed is some(found) { sections.append(corner_sections(circuit, found)) }
   sections.filter(section => not section.is_empty()).join("\n")
 }
 
@@ -90,6 +94,62 @@ fn method_line(method: Method) -> Text {
   }
 }
 
+fn corner_sections(circuit: Circuit, surveyed: Survey) -> List<Text> {
+  [
+    "Over the nominal circuit and {corners.count(circuit)} corners:\n",
+    node_extremes_table(circuit, surveyed.extremes),
+    part_extremes_table(circuit, surveyed.extremes),
+    transistor_extremes_table(circuit, surveyed.extremes),
+  ]
+}
+
+fn node_extremes_table(circuit: Circuit, extremes: Extremes) -> Text {
+  var rows = List<List<Text>>()
+  for node, span in extremes.nodes {
+    if node == ground { continue }
+    rows.push([circuit.node_names[node], volts(span.lowest), volts(span.highest)])
+  }
+
+  titled_table(["Node", "Lowest", "Highest"], rows)
+}
+
+fn part_extremes_table(circuit: Circuit, extremes: Extremes) -> Text {
+  var rows = List<List<Text>>()
+  for at, part in circuit.parts {
+    if part.device is :transistor(_) { continue }
+    spans = extremes.parts[at]
+    rows.push([
+      part.name,
+      amps(spans.current.lowest),
+      amps(spans.current.highest),
+      watts(spans.power.highest),
+    ])
+  }
+
+  titled_table(["Part", "Lowest current", "Highest current", "Highest power"], rows)
+}
+
+fn transistor_extremes_table(circuit: Circuit, extremes: Extremes) -> Text {
+  var rows = List<List<Text>>()
+  for at, part in circuit.parts {
+    if part.device is not :transistor(_) { continue }
+    spans = extremes.parts[at]
+    rows.push([
+      part.name,
+      volts(spans.voltage.lowest),
+      volts(spans.voltage.highest),
+      amps(spans.current.lowest),
+      amps(spans.current.highest),
+      watts(spans.power.highest),
+    ])
+  }
+
+  titled_table(
+    ["Transistor", "Lowest Vce", "Highest Vce", "Lowest Ic", "Highest Ic", "Highest power"],
+    rows,
+  )
+}
+
 // The first column holds names. A table without rows is left out.
 fn titled_table(titles: List<Text>, rows: List<List<Text>>) -> Text {
   if rows.is_empty() { return "" }
@@ -125,5 +185,15 @@ pub fn no_balance(failure: NoBalance) -> List<Text> {
     messages.push("at that point, {warning}")
   }
 
+  messages
+}
+
+pub fn too_many_variations(circuit: Circuit) -> Text {
+  "too many things vary: {circuit.variations.size}, and the limit is {corners.max_variations}"
+}
+
+pub fn unsolved_corner(circuit: Circuit, unsolved: UnsolvedCorner) -> List<Text> {
+  var messages = no_balance(unsolved.failure)
+  messages[0] = "at {corners.name(circuit, unsolved.corner)}: {messages[0]}"
   messages
 }

@@ -54,12 +54,16 @@ pub fn solve(circuit: Circuit) -> Solution {
   // The answer is for the circuit as it was listed: at full supplies, and with nothing added.
   claim if succeeds { balance.is_point_of(result.point, circuit) }
 
-  floating = grounding.floating_nodes(circuit)
-  source_loop = source_loops.find(circuit)
-  if floating.size > 0 or source_loop is not none { fail BadWiring { floating, source_loop } }
+  wiring = check_wiring(circuit)
+  if wiring.floating.size > 0 or wiring.source_loop is not none { fail wiring }
 
   point = newton.solve(circuit, Guess.all_zero(circuit).voltages) else return ramp(circuit)
   Solution { point, method: :direct }
+}
+
+// Lists nothing if the wiring is sound.
+pub fn check_wiring(circuit: Circuit) -> BadWiring {
+  BadWiring { floating: grounding.floating_nodes(circuit), source_loop: source_loops.find(circuit) }
 }
 
 // Eases the supplies up from zero, where every voltage is zero, and starts each step from the
