@@ -5,14 +5,14 @@
 import cli
 import io
 import printf
-import ./balance
+import ./balance { OperatingPoint }
 import ./circuit { Circuit }
 import ./corners
 import ./netlist
 import ./ratings
 import ./report
 import ./solver { BadWiring, NoBalance }
-import ./survey { UnsolvedCorner }
+import ./survey { Survey, UnsolvedCorner }
 
 // Apart from --help, all that goes to standard output is the report of a steady state of the
 // circuit that was read.
@@ -64,8 +64,8 @@ fn run(options: Options) -> Exit {
   }
 
   claim if succeeds {
-    any solver.solve(_) returned solution {
-      (result == :solved) == ratings.overloads(solution.point.readings).is_empty()
+    any report.results(_, solution, surveyed) returned _ {
+      (result == :overloaded) == has_overload(solution.point, surveyed)
     }
   }
 
@@ -93,7 +93,13 @@ fn run(options: Options) -> Exit {
     fail stop(:io_failed, "the output is incomplete: {e.text()}")
   }
 
-  if ratings.overloads(solution.point.readings).is_empty() { :solved } else { :overloaded }
+  if has_overload(solution.point, surveyed) { :overloaded } else { :solved }
+}
+
+fn has_overload(nominal: OperatingPoint, surveyed: Survey?) -> Bool {
+  is_over_at_a_corner =
+    surveyed is some(found) and found.findings.overloads.any(worst => worst is not none)
+  is_over_at_a_corner or not ratings.overloads(nominal.readings).is_empty()
 }
 
 fn main() -> u8 {

@@ -540,3 +540,173 @@ test "a table of corners that has no rows is left out" with scenarios {
     expect run_command("", input: "I1 0 gnd 2m tol=10%") == CommandResult { stdout }
   })
 }
+
+test "a stage that's fine nominally saturates and overheats at its corners" with scenarios {
+  input = """
+    VCC vcc 0 12
+    RB vcc b 200k
+    RC vcc c 510 tol=10% pmax=250m
+    Q1 c b 0 npn bf=200 bfmin=110 bfmax=450
+    """
+  stdout = """
+    Node     Voltage
+    vcc    12.0000 V
+    b     717.795 mV
+    c      6.24607 V
+
+    Part    Voltage      Current        Power
+    VCC   12.0000 V  -11.3386 mA  -136.063 mW
+    RB    11.2822 V   56.4110 uA   636.441 uW
+    RC    5.75393 V   11.2822 mA   64.9170 mW
+
+    Transistor  Region         Vbe        Vce          Ib          Ic           Ie       Power
+    Q1          active  717.795 mV  6.24607 V  56.4110 uA  11.2822 mA  -11.3386 mA  70.5100 mW
+
+    Solved directly.
+
+    Over the nominal circuit and 4 corners:
+
+    Node      Lowest     Highest
+    vcc    12.0000 V   12.0000 V
+    b     702.367 mV  738.715 mV
+    c     199.137 mV   9.14791 V
+
+    Part  Lowest current  Highest current  Highest power
+    VCC      -25.3879 mA      -6.27019 mA    -75.2422 mW
+    RB        56.3064 uA       56.4882 uA     638.183 uW
+    RC        6.21370 mA       25.3316 mA     294.536 mW
+
+    Transistor  Lowest Vce  Highest Vce   Lowest Ic  Highest Ic  Highest power
+    Q1          199.137 mV    9.14791 V  6.21370 mA  25.3316 mA     70.5100 mW
+
+    At RC high, Q1 high: Q1's region is saturation
+    At RC low, Q1 high: RC dissipates 294.536 mW, over its rating of 250.000 mW
+
+    """
+  with_tool(() => {
+    expect run_command("", input: input) == CommandResult { exit_code: 4, stdout }
+  })
+}
+
+test "findings name the first corner that has them, with negative supplies too" with scenarios {
+  input = """
+    .TEMP 0 40 70
+    VEE m 0 -9 TOL = 10%
+    RX m 0 330 pmax=250m
+    RB1 m b1 1meg
+    RC1 m c1 4.7k
+    Q1 c1 b1 0 lot
+    IB b2 0 10u tol=2.5%
+    RC2 m c2 10k
+    Q2 c2 b2 0 lot bfmax=120
+    .model lot pnp bf=100 bfmin=60 bfmax=300
+    """
+  stdout = """
+    Node      Voltage
+    m      -9.00000 V
+    b1    -627.191 mV
+    c1     -5.06478 V
+    b2    -628.669 mV
+    c2    -179.179 mV
+
+    Part      Voltage      Current        Power
+    VEE    -9.00000 V   29.0005 mA  -261.004 mW
+    RX     -9.00000 V  -27.2727 mA   245.455 mW
+    RB1    -8.37281 V  -8.37281 uA   70.1039 uW
+    RC1    -3.93522 V  -837.281 uA   3.29489 mW
+    IB    -628.669 mV   10.0000 uA  -6.28669 uW
+    RC2    -8.82082 V  -882.082 uA   7.78069 mW
+
+    Transistor      Region          Vbe          Vce           Ib           Ic          Ie       Power
+    Q1              active  -627.191 mV   -5.06478 V  -8.37281 uA  -837.281 uA  845.654 uA  4.24590 mW
+    Q2          saturation  -628.669 mV  -179.179 mV  -10.0000 uA  -882.082 uA  892.082 uA  164.337 uW
+
+    Solved directly.
+
+    Over the nominal circuit and 32 corners:
+
+    Node       Lowest      Highest
+    m      -9.90000 V   -8.10000 V
+    b1    -719.895 mV  -554.640 mV
+    c1     -7.30242 V  -160.630 mV
+    b2    -702.210 mV  -562.220 mV
+    c2     -4.05000 V  -127.667 mV
+
+    Part  Lowest current  Highest current  Highest power
+    VEE       25.5829 mA       33.0569 mA    -207.221 mW
+    RX       -30.0000 mA      -24.5455 mA     297.000 mW
+    RB1      -9.33905 uA      -7.38492 uA     87.2179 uW
+    RC1      -2.07221 mA      -444.982 uA     20.1820 mW
+    IB        9.75000 uA       10.2500 uA    -5.48164 uW
+    RC2      -975.519 uA      -585.000 uA     9.51638 mW
+
+    Transistor  Lowest Vce  Highest Vce    Lowest Ic   Highest Ic  Highest power
+    Q1          -7.30242 V  -160.630 mV  -2.07221 mA  -444.982 uA     4.24590 mW
+    Q2          -4.05000 V  -127.667 mV  -975.519 uA  -585.000 uA     2.37598 mW
+
+    At VEE low, Q1 high, IB low, Q2 low, temperature low: Q1's region is saturation
+    At VEE low, Q1 low, IB low, Q2 low, temperature low: Q2's region is active
+    At VEE high, Q1 low, IB low, Q2 low, temperature low: RX dissipates 297.000 mW, over its rating of 250.000 mW
+
+    """
+  with_tool(() => {
+    expect run_command("", input: input) == CommandResult { exit_code: 4, stdout }
+  })
+}
+
+test "a junction that's overdriven only at a corner is named" with scenarios {
+  input = """
+    V1 a 0 1 tol=5%
+    D1 a 0
+    R1 a spare 1k
+    """
+  stdout = """
+    Node     Voltage
+    a      1.00000 V
+    spare  1.00000 V
+
+    Part    Voltage     Current       Power
+    V1    1.00000 V  -617.825 A  -617.825 W
+    D1    1.00000 V   617.825 A   617.825 W
+    R1          0 V         0 A         0 W
+
+    Warning: only R1 is connected to node spare: is a name misspelled?
+
+    Solved directly.
+
+    Over the nominal circuit and 2 corners:
+
+    Node       Lowest    Highest
+    a      950.000 mV  1.05000 V
+    spare  950.000 mV  1.05000 V
+
+    Part  Lowest current  Highest current  Highest power
+    V1       -4.26981 kA       -89.3968 A     -84.9270 W
+    D1         89.3968 A       4.26981 kA     4.48330 kW
+    R1               0 A              0 A            0 W
+
+    At V1 high: a junction of D1 carries 4.26981 kA: is a series resistor missing?
+
+    """
+  with_tool(() => {
+    expect run_command("", input: input) == CommandResult { stdout }
+  })
+}
+
+test "a finding can't send control codes to the terminal" with scenarios {
+  with_tool(() => {
+    printed = run_command("", input: "V\u{1b} a 0 1 tol=5%\nD\u{1b} a 0").stdout
+    expect printed.contains("\nAt V\u{fffd} high: a junction of D\u{fffd} carries ")
+    expect not printed.contains("\u{1b}")
+  })
+}
+
+test "an overload counts even if no corner has it" with scenarios {
+  // The load's power peaks where it matches the source's resistance.
+  input = "V1 a 0 10\nR1 a b 100\nR2 b 0 100 tol=50% pmax=245m"
+  with_tool(() => {
+    printed = run_command("", input: input)
+    expect printed.exit_code == 4 and printed.stdout.contains("\nOver its rating ")
+    expect not printed.stdout.contains("\nAt ")
+  })
+}

@@ -16,7 +16,7 @@ fn is_over(power: F64, rating: F64) -> Bool {
   power > rating and power - rating > rounding_allowance * rating
 }
 
-fn overload(reading: Reading) -> Overload? {
+pub fn overload(reading: Reading) -> Overload? {
   claim (result is not none)
     == (reading.part.rating is some(rating) and is_over(reading.power(), rating))
   claim if result is some(found) { describes(found, reading) }

@@ -4,11 +4,12 @@ import printf
 import unicode
 import ./balance { OperatingPoint }
 import ./circuit { Circuit, base, collector, emitter, ground }
-import ./corners
+import ./corners { Corner }
 import ./devices { Reading }
 import ./extremes { Extremes }
+import ./findings { Findings }
 import ./quantity
-import ./ratings
+import ./ratings { Overload }
 import ./regions
 import ./solver { BadWiring, Method, NoBalance, Solution }
 import ./survey { Survey, UnsolvedCorner }
@@ -100,6 +101,7 @@ fn corner_sections(circuit: Circuit, surveyed: Survey) -> List<Text> {
     node_extremes_table(circuit, surveyed.extremes),
     part_extremes_table(circuit, surveyed.extremes),
     transistor_extremes_table(circuit, surveyed.extremes),
+    finding_lines(circuit, surveyed.findings),
   ]
 }
 
@@ -148,6 +150,36 @@ fn transistor_extremes_table(circuit: Circuit, extremes: Extremes) -> Text {
     ["Transistor", "Lowest Vce", "Highest Vce", "Lowest Ic", "Highest Ic", "Highest power"],
     rows,
   )
+}
+
+fn finding_lines(circuit: Circuit, findings: Findings) -> Text {
+  var lines = ""
+  for at, part in circuit.parts {
+    for found in findings.regions[at] {
+      lines.add(finding_line(circuit, found.corner, "{part.name}'s region is {found.what.label}"))
+    }
+  }
+
+  for worst in findings.overloads {
+    found = worst else continue
+    Overload { name, power, rating } = found.what
+    message = "{name} dissipates {watts(power)}, over its rating of {watts(rating)}"
+    lines.add(finding_line(circuit, found.corner, message))
+  }
+
+  for first in findings.junction_warnings {
+    if first is some(found) { lines.add(finding_line(circuit, found.corner, found.what)) }
+  }
+
+  if findings.unstable_at is some(corner) {
+    lines.add(finding_line(circuit, corner, warnings.instability))
+  }
+
+  lines
+}
+
+fn finding_line(circuit: Circuit, corner: Corner, message: Str) -> Text {
+  printf.replace_control_chars("At {corners.name(circuit, corner)}: {message}") + "\n"
 }
 
 // The first column holds names. A table without rows is left out.

@@ -12,14 +12,13 @@ import ./quantity
 const max_believable_amps = 1e3
 const max_believable_reverse_volts = 1e3
 
+pub const instability =
+  "this balance is unstable: positive feedback would tip the circuit into another state"
+
 pub fn about(circuit: Circuit, point: OperatingPoint) -> List<Text> {
   var messages = lone_nodes.find(circuit).map(lone => maybe_misspelled(circuit, lone))
   messages.append(beyond_the_models(point.readings))
-  if newton.is_unstable(circuit, point) {
-    messages.push(
-      "this balance is unstable: positive feedback would tip the circuit into another state"
-    )
-  }
+  if newton.is_unstable(circuit, point) { messages.push(instability) }
 
   messages
 }
@@ -31,7 +30,7 @@ fn maybe_misspelled(circuit: Circuit, lone: LoneNode) -> Text {
 
 pub fn beyond_the_models(readings: [Reading]) -> List<Text> { readings.filter_map(strain) }
 
-fn strain(reading: Reading) -> Text? {
+pub fn strain(reading: Reading) -> Text? {
   name = reading.part.name
   for which, junction in devices.junctions_of(reading.part) {
     if reading.injection(which) > max_believable_amps {

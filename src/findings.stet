@@ -1,0 +1,67 @@
+// What goes wrong at the corners, with a corner at which it does.
+
+import ./balance { OperatingPoint }
+import ./circuit { Circuit }
+import ./corners { Corner }
+import ./newton
+import ./quantity
+import ./ratings { Overload }
+import ./regions { Region }
+import ./warnings
+
+pub data Finding<T> { corner: Corner, what: T }
+
+// Each list has an item for each part. The corners have to be taken in in order, since each finding
+// is from the first that has it.
+pub data Findings {
+  regions: List<List<Finding<Region>>>,
+  overloads: List<Finding<Overload>?>,
+  junction_warnings: List<Finding<Text>?>,
+  unstable_at: Corner? = none,
+}
+
+pub fn Findings.new(part_count: Size) -> Findings {
+  Findings {
+    regions: List.filled(part_count, []),
+    overloads: List.filled(part_count, none),
+    junction_warnings: List.filled(part_count, none),
+  }
+}
+
+// `varied` is the circuit at that corner, and `point` is its answer.
+pub fn Findings.take_in(edit self, corner: Corner, varied: Circuit, point: OperatingPoint) {
+  for at, reading in point.readings {
+    if regions.region_of(reading) is some(region)
+        and not @regions[at].any(known => known.what == region) {
+      @regions[at].push(Finding { corner, what: region })
+    }
+
+    if ratings.overload(reading) is some(overload) and is_worse(overload, @overloads[at]) {
+      @overloads[at] = Finding { corner, what: overload }
+    }
+
+    if @junction_warnings[at] is none and warnings.strain(reading) is some(warning) {
+      @junction_warnings[at] = Finding { corner, what: warning }
+    }
+  }
+
+  if @unstable_at is none and newton.is_unstable(varied, point) { @unstable_at = corner }
+}
+
+// Powers that print alike are a tie. Otherwise rounding noise would choose among the corners that
+// differ only in what doesn't affect this part.
+fn is_worse(overload: Overload, worst: Finding<Overload>?) -> Bool {
+  highest = worst?.what.power else return true
+  overload.power > highest
+    and quantity.format(overload.power, :watts) != quantity.format(highest, :watts)
+}
+
+// Drops the regions and the warnings that the nominal report already has. Overloads all stay.
+pub fn Findings.drop_nominal(edit self, circuit: Circuit, nominal: OperatingPoint) {
+  for at, reading in nominal.readings {
+    @regions[at].retain(found => found.what != regions.region_of(reading))
+    if warnings.strain(reading) is not none { @junction_warnings[at] = none }
+  }
+
+  if newton.is_unstable(circuit, nominal) { @unstable_at = none }
+}
