@@ -100,6 +100,10 @@ test "a power amplifier is solved, and rests where its feedback holds it" (seed:
   _ = check_amplifier(seed)
 }
 
+test "a power amplifier is solved at the coldest and the hottest temperature" (seed: u64) {
+  _ = textbook.solve_and_check(random_amplifier(seed), each(-100.0, 200.0))
+}
+
 // About a fifth do. If hardly any did, the ramp could break unnoticed.
 test "many of the amplifiers need the ramp" {
   var ramped = 0

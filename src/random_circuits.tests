@@ -48,6 +48,13 @@ fn check_circuit(seed: u64) {
 
 test "a random circuit is solved, and obeys the textbook" (seed: u64) { check_circuit(seed) }
 
+type Celsius = Int where -100 <= it <= 200
+
+test "a random circuit obeys the textbook at any temperature" (seed: u64, celsius: Celsius) {
+  var rng = random.new(seed)
+  _ = textbook.solve_and_check(random_circuit(edit rng), F64(celsius))
+}
+
 test "a transistor with 5 A in its base and 185 uA in its collector" { check_circuit(793502) }
 
 // Here the junctions go straight between any nodes, with no resistor of their own. If `is_stiff`,

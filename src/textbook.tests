@@ -9,7 +9,14 @@ import ./solver { Method }
 // Every part is rated for this many watts.
 const rating = 0.01
 
-const thermal = 0.025864925786328753
+// kT/q at some temperature, and what an `is` is multiplied by there if its n is 1.
+data Heat { thermal: F64, growth: F64 }
+
+fn Heat.new(celsius: F64) -> Heat {
+  t = celsius + 273.15
+  thermal = 0.025864925786328753 * t / 300.15
+  Heat { thermal, growth: (t / 300.15).pow(3.0) * ((t / 300.15 - 1.0) * 1.11 / thermal).exp() }
+}
 
 // `sign` is 1 for an NPN, and -1 for a PNP.
 pub data Bipolar { c: Int, b: Int, e: Int, sign: F64, gain: F64, early: F64 }
@@ -37,17 +44,20 @@ fn line_for(number: Int, element: Element) -> Text {
 }
 
 // The current that each pin draws from its node.
-fn drawn(element: Element, v: [F64], supply_current: F64) -> List<(Int, F64)> {
+fn drawn(element: Element, v: [F64], supply_current: F64, heat: Heat) -> List<(Int, F64)> {
+  Heat { thermal, growth } = heat
   (from, to, amps) = match element {
     :supply(node, _) => (node, 0, supply_current)
     :resistor(a, b, ohms) => (a, b, (v[a] - v[b]) / ohms)
     :pump(a, b, pumped) => (a, b, pumped)
-    :diode(a, b) =>
-      (a, b, 1e-12 * (((v[a] - v[b]) / (1.5 * thermal)).exp() - 1.0) + 1e-12 * (v[a] - v[b]))
+    :diode(a, b) => {
+      saturation = 1e-12 * growth.pow(1.0 / 1.5)
+      (a, b, saturation * (((v[a] - v[b]) / (1.5 * thermal)).exp() - 1.0) + 1e-12 * (v[a] - v[b]))
+    }
     :bipolar(q) => {
       (vbe, vbc) = (q.sign * (v[q.b] - v[q.e]), q.sign * (v[q.b] - v[q.c]))
-      forward = 3e-15 * ((vbe / thermal).exp() - 1.0)
-      backward = 3e-15 * ((vbc / thermal).exp() - 1.0)
+      forward = 3e-15 * growth * ((vbe / thermal).exp() - 1.0)
+      backward = 3e-15 * growth * ((vbc / thermal).exp() - 1.0)
       ic = (forward - backward) * (1.0 - vbc / q.early) - backward / 2.0 - 1e-12 * vbc
       ib = forward / q.gain + backward / 2.0 + 1e-12 * (vbe + vbc)
       return [(q.c, q.sign * ic), (q.b, q.sign * ib), (q.e, -q.sign * (ic + ib))]
@@ -61,24 +71,26 @@ fn drawn(element: Element, v: [F64], supply_current: F64) -> List<(Int, F64)> {
 pub data Answer { voltages: List<F64>, method: Method }
 
 // Fails as the solver does if there's no answer.
-pub fn solve_and_check(elements: [Element]) -> Answer {
+pub fn solve_and_check(elements: [Element], celsius: F64? = none) -> Answer {
   lines = List.filled_by(elements.size, i => line_for(i, elements[i]))
-  read = netlist.parse(lines.join("\n"))
+  setting = if celsius is some(degrees) { ".temp {degrees}\n" } else { "" }
+  read = netlist.parse(setting + lines.join("\n"))
   solution = solver.solve(read)
 
   numbers = read.node_names.map(name => name.to_int() else panic("nodes are named by number"))
   var voltages = List.filled(numbers.size, 0.0)
   for node, number in numbers { voltages[number] = solution.point.voltages[node].float() }
 
-  check_equations(elements, voltages, solution.point)
+  heat = Heat(celsius else 27.0)
+  check_equations(elements, voltages, solution.point, heat)
   names = lines.map(line => "{line.cut(' ').0}")
   printed = report.results(read, solution)
-  check_report(elements, names, voltages, printed)
-  check_lone_nodes(elements, names, voltages, printed)
+  check_report(elements, names, voltages, printed, heat)
+  check_lone_nodes(elements, names, voltages, printed, heat)
   Answer { voltages, method: solution.method }
 }
 
-fn check_equations(elements: [Element], voltages: [F64], point: OperatingPoint) {
+fn check_equations(elements: [Element], voltages: [F64], point: OperatingPoint, heat: Heat) {
   // `largest` takes in a part's other pins, since the plain floats here carry their rounding.
   var net = List.filled(voltages.size, 0.0), largest = List.filled(voltages.size, 0.0)
   for at, element in elements {
@@ -86,7 +98,7 @@ fn check_equations(elements: [Element], voltages: [F64], point: OperatingPoint) 
 
     reading = point.readings[at]
     var power = 0.0, scale = 0.0
-    pins = drawn(element, voltages, reading.pins[0].current)
+    pins = drawn(element, voltages, reading.pins[0].current, heat)
     for (node, amps) in pins {
       net[node] += amps
       for (other, _) in pins { largest[other] = max(largest[other], amps.abs()) }
@@ -127,7 +139,7 @@ fn is_printed_as(exact: F64, printed: F64, slack: F64) -> Bool {
   printed.is_near(exact, 5.1e-6 * exact.abs() + slack)
 }
 
-fn check_report(elements: [Element], names: [Text], v: [F64], printed: Str) {
+fn check_report(elements: [Element], names: [Text], v: [F64], printed: Str, heat: Heat) {
   nodes = printed_table(printed, "Node")
   expect nodes.size == v.size - 1
   for node in 1..v.size {
@@ -143,7 +155,7 @@ fn check_report(elements: [Element], names: [Text], v: [F64], printed: Str) {
   for at, element in elements {
     row = if element is :bipolar(_) { transistors[names[at]] } else { parts[names[at]] }
     if element is :bipolar(q) {
-      expect row[0] == region(q, v)
+      expect row[0] == region(q, v, heat)
       slack = 1e-12 + 1e-15 * v[q.e].abs()
       expect is_printed_as(v[q.b] - v[q.e], amount(row, 1), slack)
       expect is_printed_as(v[q.c] - v[q.e], amount(row, 3), slack)
@@ -151,7 +163,7 @@ fn check_report(elements: [Element], names: [Text], v: [F64], printed: Str) {
         currents[node].push(amount(row, column))
       }
     } else {
-      pins = drawn(element, v, 0.0)
+      pins = drawn(element, v, 0.0, heat)
       (from, to) = (pins[0].0, pins[1].0)
       expect is_printed_as(v[from] - v[to], amount(row, 0), 1e-12 + 1e-15 * v[to].abs())
       currents[from].push(amount(row, 2))
@@ -176,10 +188,10 @@ fn check_report(elements: [Element], names: [Text], v: [F64], printed: Str) {
 }
 
 // The warnings begin with those of the lone nodes, in the node table's order.
-fn check_lone_nodes(elements: [Element], names: [Text], v: [F64], printed: Str) {
+fn check_lone_nodes(elements: [Element], names: [Text], v: [F64], printed: Str, heat: Heat) {
   var parts_on = Map<Text, Set<Text>>()
   for at, element in elements {
-    for (node, _) in drawn(element, v, 0.0) {
+    for (node, _) in drawn(element, v, 0.0, heat) {
       parts_on.get_or_insert("{node}", Set()).add(names[at])
     }
   }
@@ -195,8 +207,9 @@ fn check_lone_nodes(elements: [Element], names: [Text], v: [F64], printed: Str) 
   expect printed.count("misspelled") == expected.count("misspelled")
 }
 
-fn region(q: Bipolar, v: [F64]) -> Str {
-  threshold = thermal * (100e-9 / 3e-15 + 1.0).ln()
+fn region(q: Bipolar, v: [F64], heat: Heat) -> Str {
+  Heat { thermal, growth } = heat
+  threshold = thermal * (100e-9 / (3e-15 * growth) + 1.0).ln()
   (vbe, vbc) = (q.sign * (v[q.b] - v[q.e]), q.sign * (v[q.b] - v[q.c]))
   is_collector_on = vbc >= threshold
   if vbe >= threshold {
