@@ -113,7 +113,7 @@ fn check_equations(elements: [Element], voltages: [F64], point: OperatingPoint, 
 }
 
 // Each row of the table whose heading begins with `title`, by its first word.
-fn printed_table(printed: Str, title: Str) -> Map<Text, List<Text>> {
+pub fn printed_table(printed: Str, title: Str) -> Map<Text, List<Text>> {
   var rows = Map<Text, List<Text>>()
   for section in printed.split_text("\n\n") {
     if not section.starts_with(title) { continue }
@@ -128,7 +128,7 @@ fn printed_table(printed: Str, title: Str) -> Map<Text, List<Text>> {
 }
 
 // The amount that's printed as two of a row's words, such as 1.50000 mA.
-fn amount(row: [Text], at: Int) -> F64 {
+pub fn amount(row: [Text], at: Int) -> F64 {
   number = row[at].to_float() else panic("{row[at]} isn't a number")
   if row[at + 1].size == 1 { return number }
   rank = "fpnum kMGT".find(row[at + 1][0]) else panic("{row[at + 1]} has no known prefix")

@@ -1,0 +1,225 @@
+// Checks what's printed of the corners against the slow way to find it, which is to edit the
+// netlist for each corner, run each by itself, and compare the reports.
+
+import random
+import ./netlist
+import ./report
+import ./textbook
+
+// A netlist's line, and the lines to put in its place for the nominal circuit, and for its low and
+// its high if it varies.
+data Line { name: Text, listed: Text, nominal: Text, ends: List<Text> = [] }
+
+type Drawing { rng: random.Rng, lines: List<Line> = [] }
+
+fn Drawing.between(edit self, low: F64, high: F64) -> F64 { low * (high / low).pow(@rng.float()) }
+
+// Up to five things vary, which keeps a run short.
+fn Drawing.may_vary(edit self) -> Bool {
+  @lines.count(line => line.ends.size > 0) < 4 and @rng.chance(0.4)
+}
+
+// Returns the part's name, and the start of its line.
+fn Drawing.start(edit self, letter: Str, pins: [Int]) -> (Text, Text) {
+  name = "{letter}{@lines.size}"
+  (name, "{name} {pins.map(pin => "{pin}").join(" ")}")
+}
+
+fn Drawing.rating(edit self) -> Text { "pmax={@between(1e-4, 0.1)}" }
+
+fn Drawing.linear(edit self, letter: Str, pins: [Int], value: F64) {
+  (name, start) = @start(letter, pins)
+  rating = @rating()
+  nominal = "{start} {value} {rating}"
+  if not @may_vary() { return @lines.push(Line { name, listed: nominal, nominal }) }
+
+  percent = @between(0.5, 90.0)
+  factors: List<F64> = [1.0 - percent / 100.0, 1.0 + percent / 100.0]
+  ends = factors.map(factor => "{start} {value * factor} {rating}")
+  @lines.push(Line { name, listed: "{nominal} tol={percent}%", nominal, ends })
+}
+
+fn Drawing.diode(edit self, pins: [Int]) {
+  (name, start) = @start("D", pins)
+  nominal = "{start} n={@between(1.0, 2.0)} {@rating()}"
+  @lines.push(Line { name, listed: nominal, nominal })
+}
+
+fn Drawing.transistor(edit self, polarity: Str, pins: [Int]) {
+  (name, start) = @start("Q", pins)
+  common = "{start} {polarity} {@rating()}"
+  nominal = "{common} bf=100"
+  if not @may_vary() { return @lines.push(Line { name, listed: nominal, nominal }) }
+
+  (low, high) = (@between(10.0, 100.0), @between(100.0, 900.0))
+  ends: List<Text> = ["{common} bf={low}", "{common} bf={high}"]
+  @lines.push(Line { name, listed: "{nominal} bfmin={low} bfmax={high}", nominal, ends })
+}
+
+// Two stages on a supply of either sign, which may be coupled as a flip-flop, and a diode that may
+// be overdriven.
+fn random_lines(seed: u64) -> List<Line> {
+  var drawing = Drawing { rng: random.new(seed) }
+  (sign, polarity) = if drawing.rng.chance(0.5) { (1.0, "npn") } else { (-1.0, "pnp") }
+  drawing.linear("V", [1, 0], sign * drawing.between(0.5, 20.0))
+
+  is_coupled = drawing.rng.chance(0.5)
+  (load, feed) = (drawing.between(500.0, 2e3), drawing.between(50e3, 200e3))
+  for (c, b, other) in [(2, 3, 4), (4, 5, 2)] {
+    drawing.linear("R", [1, c], load)
+    drawing.linear("R", [if is_coupled { other } else { 1 }, b], feed)
+    drawing.transistor(polarity, [c, b, 0])
+  }
+
+  if drawing.rng.chance(0.3) { drawing.linear("I", [3, 2], drawing.between(1e-6, 1e-4)) }
+  drawing.linear(
+    "V",
+    [6, 0],
+    if drawing.rng.chance(0.5) {
+      drawing.between(0.5, 1.5)
+    } else {
+      -drawing.between(700.0, 1100.0)
+    },
+  )
+  drawing.diode([6, 0])
+
+  (low, middle, high) =
+    (drawing.rng.between(-100, 0), drawing.rng.between(10, 90), drawing.rng.between(100, 200))
+  drawing.lines.push(Line {
+    name: "temperature",
+    listed: ".temp {low} {middle} {high}",
+    nominal: ".temp {middle}",
+    ends: [".temp {low}", ".temp {high}"],
+  })
+
+  drawing.lines
+}
+
+fn report_of(text: Str) -> Text {
+  read = netlist.parse(text)
+  solution = solver.solve(read)
+  report.results(read, solution, of(read, solution.point))
+}
+
+// Each corner's name and netlist, in order.
+fn edited_netlists(lines: [Line]) -> List<(Text, Text)> {
+  var all: List<(Text, Text)> = [("", "")]
+  for line in lines {
+    var longer = List<(Text, Text)>()
+    for (name, text) in all {
+      if line.ends is [low, high] {
+        longer.push(("{name}, {line.name} low", "{text}{low}\n"))
+        longer.push(("{name}, {line.name} high", "{text}{high}\n"))
+      } else {
+        longer.push((name, "{text}{line.nominal}\n"))
+      }
+    }
+
+    all = longer
+  }
+
+  all.map(((name, text)) => ("{name.trim_prefix(", ")}", text))
+}
+
+// The two words of an amount, as it's printed in a row.
+fn cell(row: [Text], at: Int) -> Text { "{row[at]} {row[at + 1]}" }
+
+// Each of `columns` has where a value is in a report's row, and whether its highest is wanted.
+fn check_table(printed: Str, reports: [Text], title: Str, columns: [(Int, Bool)]) {
+  tables = reports.map(text => textbook.printed_table(text, title))
+  found = textbook.printed_table(printed, title)
+  expect found.keys() == tables[0].keys()
+  for name, row in found {
+    expect row.size == 2 * columns.size
+    for i, (at, is_highest) in columns {
+      amounts = tables.map(rows => textbook.amount(rows[name], at))
+      expect textbook.amount(row, 2 * i) == if is_highest { amounts.max() } else { amounts.min() }
+    }
+  }
+}
+
+fn warning_that_starts(printed: Str, start: Str) -> Str? {
+  printed.lines()
+    .first_where(line => line.starts_with("Warning: {start}"))
+    ?.trim_prefix("Warning: ")
+}
+
+// `runs` has each corner's name and report.
+fn expected_findings(lines: [Line], nominal: Str, runs: [(Text, Text)]) -> List<Text> {
+  var expected = List<Text>()
+  for name, row in textbook.printed_table(nominal, "Transistor") {
+    var seen = Set.of([row[0]])
+    for (corner, printed) in runs {
+      region = textbook.printed_table(printed, "Transistor")[name][0]
+      if seen.add(region) { expected.push("At {corner}: {name}'s region is {region}") }
+    }
+  }
+
+  for line in lines {
+    var highest = 0.0, worst = List<Text>()
+    for (corner, printed) in runs {
+      overloads = textbook.printed_table(printed, "Over its rating")
+      row = overloads.get(line.name) else continue
+      if textbook.amount(row, 0) <= highest { continue }
+      highest = textbook.amount(row, 0)
+      worst = [
+        "At {corner}: {line.name} dissipates {cell(row, 0)}, over its rating of {cell(row, 2)}",
+      ]
+    }
+
+    expected.append(worst)
+  }
+
+  for start in lines.map(line => "a junction of {line.name} ") + ["this balance is unstable"] {
+    if warning_that_starts(nominal, start) is not none { continue }
+    for (corner, printed) in runs {
+      warning = warning_that_starts(printed, start) else continue
+      expected.push("At {corner}: {warning}")
+      break
+    }
+  }
+
+  expected
+}
+
+// Returns the findings.
+fn check_corners(seed: u64) -> List<Text> {
+  lines = random_lines(seed)
+  nominal = report_of(lines.map(line => line.nominal).join("\n"))
+  runs = edited_netlists(lines).map(((name, text)) => (name, report_of(text)))
+
+  whole = report_of(lines.map(line => line.listed).join("\n"))
+  printed = whole.strip_prefix("{nominal}\nOver the nominal circuit and {runs.size} corners:\n\n")
+    else panic("the nominal report doesn't come first")
+
+  reports = [nominal] + runs.map(run => run.1)
+  check_table(printed, reports, "Node", [(0, false), (0, true)])
+  check_table(printed, reports, "Part", [(2, false), (2, true), (4, true)])
+  check_table(printed, reports, "Transistor", [
+    (3, false),
+    (3, true),
+    (7, false),
+    (7, true),
+    (11, true),
+  ])
+
+  findings = printed.split_text("\n\n").list()[3..].join("\n").lines().map(line => "{line}")
+  expect findings == expected_findings(lines, nominal, runs)
+  findings
+}
+
+test "the corners' report agrees with running each corner's netlist by itself" (seed: u64) {
+  set_time_limit(120s)
+  _ = check_corners(seed)
+}
+
+// If hardly any did, a kind of finding could break unnoticed.
+test "the drawn circuits have every kind of finding" {
+  set_time_limit(120s)
+  found = List.filled_by(40, seed => check_corners(u64(seed)).join("\n"))
+  for words in [
+    "saturation", "active", "cutoff", "dissipates", "carries", "reverse-biased", "unstable",
+  ] {
+    expect found.any(text => text.contains(words))
+  }
+}
