@@ -3,7 +3,7 @@
 import ./balance { OperatingPoint }
 import ./circuit { Circuit }
 import ./corners { Corner }
-import ./extremes { Extremes }
+import ./extremes { Extremes, Value, covers, span_of, value_at }
 import ./findings { Findings }
 import ./solver { NoBalance }
 
@@ -11,12 +11,62 @@ pub data Survey { extremes: Extremes, findings: Findings }
 
 pub data UnsolvedCorner { corner: Corner, failure: NoBalance }
 
+// Whether the nominal circuit gives the value this amount, or one of the first `count` corners does
+// when it's solved by itself.
+spec fn is_reached(
+  circuit: Circuit,
+  nominal: OperatingPoint,
+  count: Int,
+  value: Value,
+  amount: F64,
+) -> Bool {
+  identical(value_at(nominal, value), some(amount)) or any corner in 0..count {
+    solver.solve(corners.circuit_at(circuit, corner)) returns solution
+      and identical(value_at(solution.point, value), some(amount))
+  }
+}
+
 // `nominal` is the circuit's own operating point. Returns none if nothing varies.
 pub fn of(circuit: Circuit, nominal: OperatingPoint) -> Survey? {
+  claim if succeeds { (result is none) == circuit.variations.is_empty() }
+
+  // There's a survey only if every corner has a steady state.
+  claim if succeeds and result is some(found) {
+    every corner in 0..corners.count(circuit) {
+      varied = corners.circuit_at(circuit, corner)
+      solver.solve(varied) returns solution
+        and balance.is_point_of(solution.point, varied)
+        and covers(found.extremes, solution.point)
+    }
+  }
+
+  claim if succeeds and result is some(found) { covers(found.extremes, nominal) }
+  claim if succeeds and result is some(found) {
+    every value: Value {
+      if span_of(found.extremes, value) is some(span) {
+        is_reached(circuit, nominal, corners.count(circuit), value, span.lowest)
+          and is_reached(circuit, nominal, corners.count(circuit), value, span.highest)
+      }
+    }
+  }
+
   if circuit.variations.is_empty() { return none }
 
   var extremes = Extremes.of(nominal), findings = Findings(circuit.parts.size)
   for corner in 0..corners.count(circuit) {
+    invariant covers(extremes, nominal)
+    invariant every earlier in 0..corner {
+      solver.solve(corners.circuit_at(circuit, earlier)) returns solution
+        and covers(extremes, solution.point)
+    }
+
+    invariant every value: Value {
+      if span_of(extremes, value) is some(span) {
+        is_reached(circuit, nominal, corner, value, span.lowest)
+          and is_reached(circuit, nominal, corner, value, span.highest)
+      }
+    }
+
     varied = corners.circuit_at(circuit, corner)
     point = solve_corner(corner, varied)
     extremes.take_in(point)
