@@ -1,6 +1,6 @@
 // A corner has each thing that varies in a circuit at its low or its high.
 
-import ./circuit { Circuit }
+import ./circuit { Circuit, Part }
 
 pub const max_variations = 16
 
@@ -20,8 +20,16 @@ fn is_high(circuit: Circuit, corner: Corner, which: Int) -> Bool {
   ((corner >> (circuit.variations.size - 1 - which)) & 1) == 1
 }
 
+spec fn is_same_but_for_device(a: Part, b: Part) -> Bool {
+  a.name == b.name and a.pins == b.pins and identical(a.rating, b.rating)
+}
+
 // The circuit with the corner's values in place of the nominal ones.
 pub fn circuit_at(circuit: Circuit, corner: Corner) -> Circuit {
+  // No corner changes the wiring, a name or a rating.
+  claim result.node_names == circuit.node_names and result.parts.size == circuit.parts.size
+  claim every at, part in result.parts { is_same_but_for_device(part, circuit.parts[at]) }
+
   var parts = circuit.parts
   for which, variation in circuit.variations {
     value = if is_high(circuit, corner, which) { variation.high } else { variation.low }

@@ -3,6 +3,7 @@
 import ./balance { OperatingPoint }
 import ./circuit { Circuit }
 import ./corners { Corner }
+import ./devices { Reading }
 import ./newton
 import ./quantity
 import ./ratings { Overload }
@@ -28,8 +29,31 @@ pub fn Findings.new(part_count: Size) -> Findings {
   }
 }
 
+// Whether a part's overload is either kept or replaced by a true one from this corner, and isn't
+// missing if the part is over its rating here.
+spec fn is_updated(
+  before: Finding<Overload>?,
+  after: Finding<Overload>?,
+  corner: Corner,
+  reading: Reading,
+) -> Bool {
+  match after {
+    some(found) => identical(after, before)
+      or (found.corner == corner
+        and found.what.power > found.what.rating
+        and ratings.describes(found.what, reading))
+    none => before is none and not ratings.is_clearly_over(reading)
+  }
+}
+
 // `varied` is the circuit at that corner, and `point` is its answer.
 pub fn Findings.take_in(edit self, corner: Corner, varied: Circuit, point: OperatingPoint) {
+  require @overloads.size == point.readings.size
+  claim @overloads.size == point.readings.size
+  claim every at, reading in point.readings {
+    is_updated((old self).overloads[at], @overloads[at], corner, reading)
+  }
+
   for at, reading in point.readings {
     if regions.region_of(reading) is some(region)
         and not @regions[at].any(known => known.what == region) {

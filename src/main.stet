@@ -26,6 +26,15 @@ claim before report.results(reported, solution, _) {
   }
 }
 
+// The report comes only after every corner of that circuit has been solved, and has what they gave.
+claim before report.results(reported, solution, surveyed) {
+  any survey.of(listed, nominal) returned found {
+    identical(listed, reported)
+      and identical(nominal, solution.point)
+      and identical(found, surveyed)
+  }
+}
+
 claim never uses Stdout except [io.write_stdout, cli.read, cli.report]
 
 // Finds the steady voltages and currents in a circuit. Reads the netlist from FILE, or from
@@ -65,7 +74,13 @@ fn run(options: Options) -> Exit {
 
   claim if succeeds {
     any report.results(_, solution, surveyed) returned _ {
-      (result == :overloaded) == has_overload(solution.point, surveyed)
+      (result == :solved)
+        == (ratings.overloads(solution.point.readings).is_empty()
+          and if surveyed is some(found) {
+            every worst in found.findings.overloads { worst is none }
+          } else {
+            true
+          })
     }
   }
 

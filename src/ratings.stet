@@ -26,19 +26,24 @@ pub fn overload(reading: Reading) -> Overload? {
   if is_over(power, rating) { Overload { name: reading.part.name, power, rating } } else { none }
 }
 
-spec fn describes(found: Overload, reading: Reading) -> Bool {
+pub spec fn describes(found: Overload, reading: Reading) -> Bool {
   found.name == reading.part.name
     and identical(found.power, reading.power())
     and reading.part.rating is some(rating)
     and identical(found.rating, rating)
 }
 
+// Whether the part is at least a millionth over its rating.
+pub spec fn is_clearly_over(reading: Reading) -> Bool {
+  reading.part.rating is some(rating)
+    and 1e-30 <= rating <= 1e30
+    and reading.power() >= rating * 1.000001
+}
+
 pub fn overloads(readings: [Reading]) -> List<Overload> {
   // Every part that's a millionth over its rating is listed.
   claim every reading in readings {
-    if reading.part.rating is some(rating)
-        and 1e-30 <= rating <= 1e30
-        and reading.power() >= rating * 1.000001 {
+    if is_clearly_over(reading) {
       any found in result { describes(found, reading) }
     }
   }

@@ -4,7 +4,8 @@ import ./balance { OperatingPoint }
 import ./circuit { Circuit }
 import ./corners { Corner }
 import ./extremes { Extremes, Value, covers, span_of, value_at }
-import ./findings { Findings }
+import ./findings { Finding, Findings }
+import ./ratings { Overload }
 import ./solver { NoBalance }
 
 pub data Survey { extremes: Extremes, findings: Findings }
@@ -26,21 +27,49 @@ spec fn is_reached(
   }
 }
 
+// Whether each part that's a millionth over its rating at this point has a finding.
+spec fn misses_no_overload(overloads: [Finding<Overload>?], point: OperatingPoint) -> Bool {
+  overloads.size == point.readings.size and every at, reading in point.readings {
+    if ratings.is_clearly_over(reading) { overloads[at] is not none }
+  }
+}
+
+// Whether each finding names one of the first `count` corners, at which its part has that power and
+// is over its rating.
+spec fn are_all_true(overloads: [Finding<Overload>?], circuit: Circuit, count: Int) -> Bool {
+  every at, worst in overloads {
+    if worst is some(found) {
+      0 <= found.corner < count
+        and solver.solve(corners.circuit_at(circuit, found.corner)) returns solution
+        and solution.point.readings.get(at) is some(reading)
+        and ratings.describes(found.what, reading)
+        and found.what.power > found.what.rating
+    }
+  }
+}
+
 // `nominal` is the circuit's own operating point. Returns none if nothing varies.
 pub fn of(circuit: Circuit, nominal: OperatingPoint) -> Survey? {
   claim if succeeds { (result is none) == circuit.variations.is_empty() }
 
-  // There's a survey only if every corner has a steady state.
+  // There's a survey only if every corner has a steady state, and it takes in each of those.
   claim if succeeds and result is some(found) {
     every corner in 0..corners.count(circuit) {
       varied = corners.circuit_at(circuit, corner)
       solver.solve(varied) returns solution
         and balance.is_point_of(solution.point, varied)
         and covers(found.extremes, solution.point)
+        and misses_no_overload(found.findings.overloads, solution.point)
     }
   }
 
   claim if succeeds and result is some(found) { covers(found.extremes, nominal) }
+
+  // Nothing in it is made up.
+  claim if succeeds and result is some(found) {
+    are_all_true(found.findings.overloads, circuit, corners.count(circuit))
+  }
+
   claim if succeeds and result is some(found) {
     every value: Value {
       if span_of(found.extremes, value) is some(span) {
@@ -55,9 +84,11 @@ pub fn of(circuit: Circuit, nominal: OperatingPoint) -> Survey? {
   var extremes = Extremes.of(nominal), findings = Findings(circuit.parts.size)
   for corner in 0..corners.count(circuit) {
     invariant covers(extremes, nominal)
+    invariant are_all_true(findings.overloads, circuit, corner)
     invariant every earlier in 0..corner {
       solver.solve(corners.circuit_at(circuit, earlier)) returns solution
         and covers(extremes, solution.point)
+        and misses_no_overload(findings.overloads, solution.point)
     }
 
     invariant every value: Value {
