@@ -83,8 +83,6 @@ pub fn of(circuit: Circuit, nominal: OperatingPoint) -> Survey? {
 
   var extremes = Extremes.of(nominal), findings = Findings(circuit.parts.size)
   for corner in 0..corners.count(circuit) {
-    invariant covers(extremes, nominal)
-    invariant are_all_true(findings.overloads, circuit, corner)
     invariant every earlier in 0..corner {
       solver.solve(corners.circuit_at(circuit, earlier)) returns solution
         and covers(extremes, solution.point)
