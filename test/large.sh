@@ -58,3 +58,29 @@ awk 'BEGIN { for (i = 0; i < 100000; i++) print "V" i, i, (i + 1) % 100000, 1 }'
   | "$PROGRAM" 2> out || code=$?
 [ "$code" = 1 ]
 [ "$(tr ',' '\n' < out | wc -l)" -eq 100000 ]
+
+# The most that may vary is 16 things. Here they're a supply and a chain of 15 resistors.
+awk 'BEGIN {
+  print "V1 n15 0 15 tol=10%\nR0 n1 0 1k tol=10% pmax=1.3m"
+  for (i = 1; i < 15; i++) print "R" i, "n" i, "n" (i + 1), "1k tol=10%"
+}' > chain.cir
+code=0
+"$PROGRAM" chain.cir > out || code=$?
+[ "$code" = 4 ]
+expect_line '^Over the nominal circuit and 65536 corners:$'
+
+# These are 13.5 * 0.9 / (0.9 + 14 * 1.1) and 16.5 * 1.1 / (1.1 + 14 * 0.9).
+expect_line '^n1 +745\.399 mV +1\.32482 V$'
+expect_line '^At V1 high, R0 high(, R[0-9]+ low){14}: R0 dissipates 1\.59558 mW, '
+
+# 1,000 of the amplifier stages, at the 128 corners of the supply, the temperature and the last stage.
+awk 'BEGIN {
+  print "VCC vcc 0 12 tol=5%\n.model small npn bf=200 vaf=100\n.temp -20 27 85"
+  for (i = 1; i <= 1000; i++) {
+    tol = i == 1000 ? "tol=5%" : ""
+    print "Ra" i, "vcc b" i, "47k", tol, "\nRb" i, "b" i, "0 10k", tol
+    print "Rc" i, "vcc c" i, "4.7k", tol, "\nRe" i, "e" i, "0 1k", tol
+    print "Q" i, "c" i, "b" i, "e" i, "small", i == 1000 ? "bfmin=100 bfmax=400" : ""
+  }
+}' | "$PROGRAM" > out
+expect_line '^c1000 +3\.26508 V +7\.50819 V$'
