@@ -2,7 +2,7 @@
 
 Finds where a circuit of resistors, sources, diodes and bipolar transistors rests with no signal
 applied. It reports voltages, currents, each transistor's operating region, and any part that
-dissipates more than its rating.
+dissipates more than its rating. It can check every corner of tolerance, gain and temperature too.
 
 It uses Newton's method with limited junction steps. If that fails it ramps the supplies up from
 zero, and if the ramp stalls where a latch snaps, it lets the circuit settle from there.
@@ -59,10 +59,50 @@ give. The check misses oscillation, and can miss two unstable stages behind one 
 | Exit code | Meaning |
 |-|-|
 | 0 | Solved |
-| 1 | Refused: a bad line, a node with no conducting path to ground, or a loop of voltage sources |
+| 1 | Refused: a bad line, a node with no conducting path to ground, a loop of voltage sources, or over 16 things that vary |
 | 2 | A bad command line, or input or output failed |
-| 3 | No steady state was found, so no voltages are printed |
-| 4 | Solved, but a part is over its rating |
+| 3 | No steady state was found, nominally or at a corner, so no voltages are printed |
+| 4 | Solved, but a part is over its rating, nominally or at a corner |
+
+## Corners
+
+A part with `tol`, `bfmin` or `bfmax` varies, and so does a temperature with three values. A corner
+has each of them at its low or its high. Up to 16 may vary, and each one doubles the time that a run
+takes. examples/corners.cir holds:
+
+    * This stage looks fine, but saturates with a high-gain transistor
+    VCC vcc 0 12
+    RB  vcc b 200k
+    RC  vcc c 510  tol=10% pmax=250m
+    Q1  c b 0 npn  bf=200 bfmin=110 bfmax=450
+
+After the nominal circuit's report, the command prints:
+
+    Over the nominal circuit and 4 corners:
+
+    Node      Lowest     Highest
+    vcc    12.0000 V   12.0000 V
+    b     702.367 mV  738.715 mV
+    c     199.137 mV   9.14791 V
+
+    Part  Lowest current  Highest current  Highest power
+    VCC      -25.3879 mA      -6.27019 mA    -75.2422 mW
+    RB        56.3064 uA       56.4882 uA     638.183 uW
+    RC        6.21370 mA       25.3316 mA     294.536 mW
+
+    Transistor  Lowest Vce  Highest Vce   Lowest Ic  Highest Ic  Highest power
+    Q1          199.137 mV    9.14791 V  6.21370 mA  25.3316 mA     70.5100 mW
+
+    At RC high, Q1 high: Q1's region is saturation
+    At RC low, Q1 high: RC dissipates 294.536 mW, over its rating of 250.000 mW
+
+Lowest and highest go by signed value. The last lines give each other region that a transistor
+reaches, each part that's over its rating at a corner, and any new warning of a junction or of
+instability.
+
+But **a value can peak between corners,** where it isn't looked for. A transistor's power does: it's
+greatest with about half the supply across it, so above it's higher nominally than at any corner. A
+part can be over its rating in between, and not be reported.
 
 ## The netlist
 
@@ -74,8 +114,11 @@ give. The check misses oscillation, and can miss two unstable stages behind one 
 | `Dname ANODE CATHODE [MODEL]` | `is=1e-14 n=1` |
 | `Qname COLLECTOR BASE EMITTER npn`, or `pnp`, or a MODEL | `is=1e-14 bf=100 br=1`, and `vaf` for the Early effect |
 | `.model MODEL D`, or `NPN`, or `PNP` | Those above. A part's own constants override its model's |
+| `.temp CELSIUS`, or `.temp LOW NOMINAL HIGH` | 27. Plain numbers from -100 to 200, on one line at most |
 
 - Any part or model may have a rating, as in `pmax=250m`.
+- A resistor or source may have a tolerance, as in `tol=5%`. A transistor or its model may have a low
+  gain `bfmin`, a high gain `bfmax`, or both.
 - Ground is `0` or `gnd`. Case doesn't matter in names. `*` begins a comment line, and `;` a comment
   at the end of one. `.op` and `.end` are allowed, but unlike in SPICE there's no title line.
 - A number may end in `f p n u m k meg g t`, and then in its unit (`V A ohm W`). `1M` is refused,
@@ -83,13 +126,17 @@ give. The check misses oscillation, and can miss two unstable stages behind one 
   after its number, which other simulators read as atto: write `100A` or `100e-18`, and not `100a`.
 - Leave capacitors out, and list an inductor as a source of 0 V.
 
-Diodes follow Shockley's equation and transistors the Ebers-Moll model, at 27 °C, with no series
-resistance or breakdown. A junction is on once it injects 100 nA (0.42 V with the default `is`). A
-transistor is in `cutoff` with neither junction on, `active` with only the emitter's,
-`reverse-active` with only the collector's, and in `saturation` with both. Where the emitter's
-junction is on, the collector's also counts as on if what it injects, divided by `br`, is at least a
-tenth of what the emitter's injects, divided by `bf`. With the default constants, that's below a Vce
-of about 179 mV. Leakage is no part of what a junction injects.
+Diodes follow Shockley's equation and transistors the Ebers-Moll model, with no series resistance
+or breakdown. Constants are given for 27 °C. At T kelvin, with T0 = 300.15 and Vt = kT/q, junctions
+use that Vt, and each `is` is multiplied by ((T/T0)^3 × exp((T/T0 − 1) × 1.11 / Vt))^(1/n), where a
+transistor's n is 1. No other constant changes, not even the gain.
+
+A junction is on once it injects 100 nA (0.42 V with the default `is`, at 27 °C). A transistor is in
+`cutoff` with neither junction on, `active` with only the emitter's, `reverse-active` with only the
+collector's, and in `saturation` with both. Where the emitter's junction is on, the collector's also
+counts as on if what it injects, divided by `br`, is at least a tenth of what the emitter's injects,
+divided by `bf`. With the default constants, that's below a Vce of about 179 mV at 27 °C. Leakage is
+no part of what a junction injects.
 
 ## What's proved, checked and tested
 
@@ -104,6 +151,7 @@ billionth, and no power overflows. An answer that fails this check is dropped. I
   to standard output, apart from `--help`.
 - That answer is for the circuit as it was listed, at full supplies and with nothing added. It has
   one reading for each part, taken at the answer's own voltages.
+- No report is printed unless every corner has such an answer too.
 - A resistor's current follows Ohm's law, and a current source passes its current. A diode's or a
   transistor's currents are what the device equations give, but those equations are only tested, as
   is the 32-digit arithmetic that they and the voltage across a part are worked out in.
@@ -120,16 +168,23 @@ billionth, and no power overflows. An answer that fails this check is dropped. I
   current. Working out those currents is only tested, as is that they take a forward bias.
 - Every part that's a millionth over its rating is found, for ratings from 1e-30 to 1e30 W, and no
   part that's within its rating is. A run that prints its report counts as solved if none was found,
-  and as overloaded otherwise. Working out the power is only tested.
+  and as overloaded otherwise. That holds for the nominal circuit and for every corner, and the
+  corner that's named for an overload has that power. Working out the power is only tested.
+- Each lowest and highest is what the nominal circuit or some corner gives when it's solved by
+  itself, and none of them gives a value beyond it.
+- No corner changes the wiring or a rating. That the corners are every mix of low and high, with the
+  right values, is only tested.
 
 **Only tested:**
 - Reading the netlist. A sample with a character dropped, or a stray one put in, has to
   be refused or read differently.
 - That a voltage is right to its printed digits. A node that's held only by leakage can balance a
   volt from its answer, so the solver also waits until the voltages have stopped moving.
+- The regions and warnings at corners, and which corner is named. The tests draw circuits, edit the
+  netlist for each corner, and compare the report with those of the edited netlists.
 - The wording of the report and of refusals, the warnings, and the exit codes' numbers.
 - That the solver finds an answer when there is one. The tests draw power amplifiers, a fifth of
   which need the ramp, boards of thyristors and Schmitt triggers, many of which have to settle, and
-  random circuits with and without resistors on their junctions. Each answer is checked against
-  separately written equations, and the printed currents have to add up at every node. A script
-  solves circuits of up to 100,000 parts.
+  random circuits with and without resistors on their junctions. They're drawn from -100 to 200 °C
+  too. Each answer is checked against separately written equations, and the printed currents have to
+  add up at every node. A script solves circuits of up to 100,000 parts, and one of 65,536 corners.
