@@ -1,23 +1,27 @@
 # Notes
 
 ## Open questions about the spec
-None.
+- Should inductors in parallel, or in any loop of their own, be solved? Nothing in the netlist says how they share a current, since their sizes mustn't matter. For now they're refused by name, as sources of 0 V are.
 
 ## Rules that must always hold
 1. I'm never shown voltages unless the currents balance at every node, in the circuit as I listed it and at every corner.
 2. A node with no conducting path to ground is refused by name, and no other node is blamed.
-3. A loop of voltage sources is refused, with the names of the sources in it.
+3. A loop of voltage sources, inductors or both is refused, with the names of the parts in it.
 4. Each transistor is in exactly one operating region, and one whose collector junction isn't forward-biased is never called saturated.
 5. I'm told of every part that dissipates more than its rating, nominally or at any corner, and of no other.
 6. Nothing that I wrote is ignored or guessed at: a line is understood, or refused by its number.
 7. Whenever I'm shown voltages, I'm warned of every node but ground that only one part is connected to, and no other node gets that warning.
 8. Each lowest and highest is what the nominal circuit or some corner gives when solved by itself, and none of them gives a value beyond it.
+9. A capacitor never shows a current, and an inductor never shows a voltage.
+10. The size of a capacitor or an inductor changes no answer.
 
 ## Other rules that a user would notice
-- Each junction leaks 1 pS, as in SPICE, so it's a path to ground whichever way it's biased. A current source isn't one.
-- Floating nodes and a loop of sources are reported together. Of several loops, one is named at a time.
-- Voltage sources in a loop are refused even if their voltages agree.
-- A resistance and every constant must be above zero. A constant that the model doesn't have, such as `rs` in a vendor's model, is refused.
+- Each junction leaks 1 pS, as in SPICE, so it's a path to ground whichever way it's biased. An inductor is one too. A current source or a capacitor isn't, so a node that only they reach is refused, even the far end of an output capacitor.
+- Floating nodes and a loop of sources or inductors are reported together. Of several loops, one is named at a time.
+- A loop is refused even if its voltages agree, as with an inductor across a source of 0 V, or with both ends on one node.
+- A resistance, a capacitance, an inductance and every constant must be above zero. A constant that the model doesn't have, such as `rs` in a vendor's model, is refused.
+- A capacitor's `1F` or `1f` is accepted, since it makes no difference whether that's a farad or a femtofarad. `1MF` and `1MH` are refused, as `1M` is.
+- A capacitor's or an inductor's power is exactly 0 W, so it's never over its rating.
 - A number other than zero is refused if it's smaller than about 2e-308, with or without its multiplier.
 - A `.model` may have one pair of parentheses, around all of its constants.
 - Lines end in LF or CR LF. A lone CR or any other line break within a line is refused, even in a comment.
@@ -28,9 +32,9 @@ None.
 - A node's currents have to add up to within 1 fA plus a billionth of the largest of them, so that they add up as printed. So a saturated transistor with some 2 V or more straight across its base may get no answer: the exit code is 3, and the overdriven junction is named.
 - A circuit has no answer if a voltage, a current or a power would be over about 1e308.
 - Values have six significant digits. Less than 1 pV, 1 fA or 1 fW is printed as 0.
-- The warnings of nodes with only one part come in the node table's order, above any other warnings. They spell names as the tables do, and a run that prints no voltages has none.
+- A capacitor or an inductor counts as a part on its nodes. The warnings of nodes with only one part come in the node table's order, above any other warnings. They spell names as the tables do, and a run that prints no voltages has none.
 - A junction that carries over 1 kA, or is reverse-biased by over 1 kV, gets a warning, which doesn't change the exit code.
-- A circuit with several steady states, such as a flip-flop, gets one of them. An unstable one is still printed, with a warning that doesn't change the exit code. README.md gives that check's limit. Stages that share only ground and ideal supplies are judged one at a time.
+- A circuit with several steady states, such as a flip-flop, gets one of them. An unstable one is still printed, with a warning that doesn't change the exit code. README.md gives that check's limit. Stages that share only ground, ideal supplies, chokes from those and coupling capacitors are judged one at a time.
 - A resistor or source may have a `tol` above 0% and below 100%, and the `%` is required. Low is its value times (1 − tol) and high times (1 + tol), even for a negative value.
 - After a part's overrides, `bfmin` ≤ `bf` ≤ `bfmax` has to hold, or the transistor's line is refused. A model isn't judged by itself. A missing one is `bf`.
 - One `.temp` line gives a temperature, or three that strictly rise, from −100 to 200 °C. They may have a sign, a point and an exponent, but no multiplier or unit. Only `is` and Vt change with it.
