@@ -28,10 +28,12 @@ pub const emitter = 2
 
 // A voltage source holds its first pin above its second. A current source drives its current
 // through itself from its first pin to its second, as in SPICE. A diode's first pin is its anode.
+// A capacitor has no size here, so that its size can't change an answer.
 pub type Device =
   | resistor(F64)
   | voltage_source(F64)
   | current_source(F64)
+  | capacitor
   | diode(Diode)
   | transistor(Transistor)
 
@@ -43,6 +45,7 @@ pub fn Device.with_value(self, value: F64) -> Device {
     :current_source(_) => :current_source(value)
     :transistor(transistor) => :transistor(Transistor { ..transistor, forward_gain: value })
     :diode(_) => panic("only the temperature varies a diode")
+    :capacitor => panic("nothing varies a capacitor")
   }
 }
 
@@ -52,7 +55,7 @@ pub fn Device.at_temperature(self, celsius: F64) -> Device {
     :diode(diode) => :diode(Diode { ..diode, warmth: Warmth(celsius, diode.emission) })
     :transistor(transistor) =>
       :transistor(Transistor { ..transistor, warmth: Warmth(celsius, 1.0) })
-    :resistor(_) | :voltage_source(_) | :current_source(_) => self
+    :resistor(_) | :voltage_source(_) | :current_source(_) | :capacitor => self
   }
 }
 
@@ -72,9 +75,9 @@ pub data Circuit { node_names: List<Text>, parts: List<Part>, variations: List<V
     every pin in part.pins { 0 <= pin < node_names.size }
   }
 
-// Whether current can find its own way between the pins. A current source fixes its current
-// whatever the voltage, so it can't settle a node's voltage.
-pub fn Part.conducts(self) -> Bool { @device is not :current_source(_) }
+// Whether current can find its own way between the pins. A current source or a capacitor fixes its
+// current whatever the voltage, so it can't settle a node's voltage.
+pub fn Part.conducts(self) -> Bool { @device is not :current_source(_) | :capacitor }
 
 // The same circuit with every source turned down to this fraction of its value.
 pub fn Circuit.with_supplies_at(self, fraction: F64) -> Circuit {
@@ -83,7 +86,7 @@ pub fn Circuit.with_supplies_at(self, fraction: F64) -> Circuit {
     device: match part.device {
       :voltage_source(volts) => :voltage_source(volts * fraction)
       :current_source(amps) => :current_source(amps * fraction)
-      :resistor(_) | :diode(_) | :transistor(_) => part.device
+      :resistor(_) | :capacitor | :diode(_) | :transistor(_) => part.device
     },
   })
 

@@ -28,6 +28,7 @@ spec fn obeys_its_law(reading: Reading, voltages: [Wide]) -> Bool {
     :resistor(ohms) => identical(first, reading.voltage(0, 1) / ohms) and identical(second, -first)
     :voltage_source(_) => identical(second, -first)
     :current_source(amps) => identical(first, amps) and identical(second, -amps)
+    :capacitor => first == 0.0 and second == 0.0
     :diode(_) | :transistor(_) => identical(
       reading.pins.map(pin => pin.current),
       semiconductor_currents(reading.part, voltages),
@@ -43,6 +44,7 @@ pub fn measure(part: Part, voltages: [Wide], source_current: F64) -> Reading {
     :resistor(ohms) => in_and_out(between(part, 0, 1, voltages).float() / ohms)
     :voltage_source(_) => in_and_out(source_current)
     :current_source(amps) => in_and_out(amps)
+    :capacitor => in_and_out(0.0)
     :diode(_) | :transistor(_) => semiconductor_currents(part, voltages)
   }
 
@@ -69,7 +71,7 @@ fn semiconductor_currents(part: Part, voltages: [Wide]) -> List<F64> {
 
 pub fn junctions_of(part: Part) -> List<Junction> {
   match part.device {
-    :resistor(_) | :voltage_source(_) | :current_source(_) => []
+    :resistor(_) | :voltage_source(_) | :current_source(_) | :capacitor => []
     :diode(diode) => [
       Junction {
         anode: 0,
@@ -132,7 +134,7 @@ pub fn flows(part: Part, bias: [Wide]) -> List<Flow> {
   }
 
   match part.device {
-    :resistor(_) | :voltage_source(_) | :current_source(_) => []
+    :resistor(_) | :voltage_source(_) | :current_source(_) | :capacitor => []
     :diode(_) => [flow_across(all, 0)]
     :transistor(transistor) => [
       flow_across(all, emitter_junction),

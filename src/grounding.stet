@@ -5,10 +5,10 @@ part grounding_proofs
 import graph
 import ./circuit { Circuit, Node, Part, ground }
 
-// Whether one of the parts, other than a current source, has a pin on each node.
+// Whether one of the parts, other than a current source or a capacitor, has a pin on each node.
 spec fn are_joined(parts: [Part], a: Int, b: Int) -> Bool {
   any part in parts {
-    part.device is not :current_source(_) and part.pins.has(a) and part.pins.has(b)
+    part.device is not :current_source(_) | :capacitor and part.pins.has(a) and part.pins.has(b)
   }
 }
 

@@ -24,3 +24,8 @@ test "every node floats if nothing touches ground" {
 test "junctions lead to ground, whichever way they point" {
   expect floating_names("D1 0 a\nD2 b a\nQ1 b c d npn\nQ2 x y z pnp") == "x y z"
 }
+
+test "a capacitor is no path to ground" {
+  expect floating_names("V1 a 0 1\nC1 a mid 1u\nC2 mid 0 1u\nC3 a out 1u") == "mid out"
+  expect floating_names("V1 a 0 1\nC1 a out 1u\nR1 out 0 1meg") == ""
+}

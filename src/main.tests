@@ -710,3 +710,52 @@ test "an overload counts even if no corner has it" with scenarios {
     expect not printed.stdout.contains("\nAt ")
   })
 }
+
+test "coupling and bypass capacitors show their voltages, and no current" with scenarios {
+  input = """
+    * A common-emitter stage, as drawn
+    VCC  vcc 0 12
+    VIN  in  0 0
+    RIN  in  0 100k
+    CIN  b   in 10uF
+    R1   vcc b 47k
+    R2   b   0 10k
+    RC   vcc c 4.7k
+    RE   e   0 1k
+    CE   e   0 100u
+    Q1   c b e npn bf=200
+    COUT c out 4.7uF
+    RL   out 0 10k
+    """
+  stdout = """
+    Node    Voltage
+    vcc   12.0000 V
+    in          0 V
+    b     2.04845 V
+    c     5.52274 V
+    e     1.38503 V
+    out         0 V
+
+    Part    Voltage      Current        Power
+    VCC   12.0000 V  -1.58988 mA  -19.0785 mW
+    VIN         0 V          0 A          0 W
+    RIN         0 V          0 A          0 W
+    CIN   2.04845 V          0 A          0 W
+    R1    9.95155 V   211.735 uA   2.10709 mW
+    R2    2.04845 V   204.845 uA   419.613 uW
+    RC    6.47726 V   1.37814 mA   8.92657 mW
+    RE    1.38503 V   1.38503 mA   1.91831 mW
+    CE    1.38503 V          0 A          0 W
+    COUT  5.52274 V          0 A          0 W
+    RL          0 V          0 A          0 W
+
+    Transistor  Region         Vbe        Vce          Ib          Ic           Ie       Power
+    Q1          active  663.414 mV  4.13771 V  6.89070 uA  1.37814 mA  -1.38503 mA  5.70691 mW
+
+    Solved directly.
+
+    """
+  with_tool(() => {
+    expect run_command("", input: input) == CommandResult { stdout }
+  })
+}

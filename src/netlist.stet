@@ -16,6 +16,7 @@ table Kind       | letter: Str | pin_count: Size | form: Str {
   resistor       | "r"         | 2               | "Rname NODE NODE OHMS"
   voltage_source | "v"         | 2               | "Vname PLUS MINUS VOLTS"
   current_source | "i"         | 2               | "Iname FROM TO AMPS"
+  capacitor      | "c"         | 2               | "Cname NODE NODE FARADS"
   diode          | "d"         | 2               | "Dname ANODE CATHODE [MODEL]"
   transistor     | "q"         | 3               | "Qname COLLECTOR BASE EMITTER npn|pnp|MODEL"
 }
@@ -204,7 +205,7 @@ fn limits_of(device: Device, constants: Constants) -> Limits? {
       (value * (1.0 - tolerance), value * (1.0 + tolerance))
     }
     :transistor(transistor) => gain_limits(transistor.forward_gain, constants)
-    :diode(_) => none
+    :capacitor | :diode(_) => none
   }
 }
 
@@ -261,10 +262,9 @@ fn kind_of(name: Str) -> Kind {
   }
 
   fail mistake(match lower_name[0] {
-    'c' => "{name}: a capacitor passes no steady current, so leave it out"
     'l' => "{name}: an inductor is a wire to steady current, so list it as a source of 0 V"
     '.' => "{name} isn't a command that's supported"
-    else => "{name}: a part's name begins with R, V, I, D or Q, and a comment with *"
+    else => "{name}: a part's name begins with R, C, V, I, D or Q, and a comment with *"
   })
 }
 
@@ -292,6 +292,10 @@ fn Draft.read_device(
     :resistor => :resistor(read_positive(value_word(kind, words), :ohms, "a resistance"))
     :voltage_source => :voltage_source(read_number(value_word(kind, words), :volts))
     :current_source => :current_source(read_number(value_word(kind, words), :amps))
+    :capacitor => {
+      _ = read_positive(value_word(kind, words), :farads, "a capacitance")
+      :capacitor
+    }
     :diode | :transistor => {
       var model = @model_for(kind, words)
       for constant, value in constants { model.constants[constant] = value }
@@ -303,9 +307,10 @@ fn Draft.read_device(
 }
 
 fn value_word(kind: Kind, words: [Text]) -> Text {
+  is_source = kind is :voltage_source | :current_source
   match words {
     [value] => value
-    [label, value] if kind != :resistor and label.equals_no_case_ascii("dc") => value
+    [label, value] if is_source and label.equals_no_case_ascii("dc") => value
     else => fail wrong_form(kind)
   }
 }

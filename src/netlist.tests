@@ -32,7 +32,6 @@ test "a line that isn't understood is refused by its number" {
   expect complaint("V1 a 0 1e-999") == "1: 1e-999 is too close to zero to work with"
   expect complaint("V1 a b 5A") == "1: 5A isn't a number such as 4.7kV or 1e-3"
   expect complaint("R1 a b 1\nr1 b 0 1") == "2: there's already a part called r1"
-  expect complaint("C1 a b 1u") == "1: C1: a capacitor passes no steady current, so leave it out"
   expect complaint("L1 a b 1u").starts_with("1: L1: an inductor is a wire")
   expect complaint("My amplifier").starts_with("1: My: a part's name begins with R")
   expect complaint(".tran 1u 1m") == "1: .tran isn't a command that's supported"
@@ -329,4 +328,26 @@ test "gains that are out of order after a part's overrides are refused on its li
 
   expect complaint(model + "Q1 c b e m bf={each(100, 400)}") == "accepted"
   expect complaint(".model m npn bfmin=150\nQ1 c b e {each("m bf=200", "npn")}") == "accepted"
+}
+
+test "a capacitor is the same part, whatever its size and however that's written" {
+  size = each("10u", "10uF", "2.2mf", "1e-3", "4.7µF", "1F", "1f", "100fF", "3e-308", "1e308")
+  expect parse("c1 a b {size} pmax=1m").parts
+    == [Part { name: "c1", pins: [1, 2], device: :capacitor, rating: 1e-3 }]
+}
+
+test "a capacitor needs one size above zero, in its own unit, and takes only a rating" {
+  expect complaint("\nC1 a {each("", "b", "b pmax=1", "b DC 1u", "b 10u 16V")}")
+    == "2: expected Cname NODE NODE FARADS"
+  for size in ["0", "-1uF", "0F"] {
+    expect complaint("C1 a b {size}") == "1: a capacitance has to be above zero, and {size} isn't"
+  }
+
+  for size in ["10uH", "10uV", "F", "1uFF", "4u7", "1e999"] {
+    expect complaint("C1 a b {size}").starts_with("1: {size} isn't a number")
+  }
+
+  expect complaint("C1 a b 1MF").starts_with("1: 1MF is ambiguous")
+  expect complaint("C1 a b 1u tol=20%") == "1: tol isn't one of this part's constants (pmax)"
+  expect complaint("C1 a b 1u ic=1") == "1: ic isn't one of this part's constants (pmax)"
 }

@@ -118,6 +118,7 @@ fn Tangent.add_part(edit self, at: Int, part: Part, bias: [Wide]) {
     }
     :voltage_source(volts) => @add_voltage_source(at, ends, volts)
     :current_source(amps) => @add_current(ends, Wide(amps))
+    :capacitor => {}
     :diode(_) | :transistor(_) => @add_semiconductor(part, bias)
   }
 }

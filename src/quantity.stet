@@ -7,6 +7,7 @@ pub table Unit | symbol: Str | floor: F64 {
   volts        | "V"         | 1e-12
   amps         | "A"         | 1e-15
   ohms         | "ohm"       | 1e-15
+  farads       | "F"         | 1e-15
   watts        | "W"         | 1e-15
   ratio        | ""          | 1e-15
 }
@@ -33,7 +34,8 @@ const lowest_prefix_power = -15
 const decimal_characters = ascii_set("0123456789+-.eE")
 const zero_characters = ascii_set("0+-.")
 
-// Reads a decimal, then an optional multiplier, then optionally the unit's symbol.
+// Reads a decimal, then an optional multiplier, then optionally the unit's symbol. So a lone f is
+// the symbol in a capacitance, and femto elsewhere.
 pub fn parse(word: Str, unit: Unit) -> F64 {
   end = word.skip(0, decimal_characters)
   number = word[..end].to_float() else fail BadNumber.not_a_number

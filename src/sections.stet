@@ -8,17 +8,20 @@ import ./circuit { Circuit, Node, Part, ground }
 // `positions` says where each of its parts is in the whole circuit.
 pub data Section { circuit: Circuit, positions: List<Int> }
 
-// A part with all of its pins on rails is in no section.
+// A part with all of its pins on rails is in no section. Nor is a capacitor, which adds nothing to
+// the steady equations, and would only let the stages that it couples hide each other's runaways.
 pub fn split(whole: Circuit) -> List<Section> {
   is_rail = rails(whole)
   var joined = UnionFind()
   for part in whole.parts {
+    if part.device is :capacitor { continue }
     free_pins = part.pins.filter(pin => not is_rail[pin])
     for pin in free_pins { _ = joined.union(free_pins[0], pin) }
   }
 
   var groups = Map<Node, List<Int>>()
   for at, part in whole.parts {
+    if part.device is :capacitor { continue }
     free_pin = part.pins.first_where(pin => not is_rail[pin]) else continue
     groups.get_or_insert(joined.find(free_pin), []).push(at)
   }

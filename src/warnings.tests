@@ -55,7 +55,8 @@ test "two flip-flops at their midpoints don't hide each other" {
     Q3 c3 b3 0 npn
     Q4 c4 b4 0 npn
     """
-  expect warnings_for("{flip_flop("10k")}\n{second}").map(text => text.cut(':').0)
+  coupling = each("", "C1 c1 b3 1u", "C1 c1 b3 1u\nC2 c4 b2 1u\nC3 c1 0 1u")
+  expect warnings_for("{flip_flop("10k")}\n{second}\n{coupling}").map(text => text.cut(':').0)
     == ["this balance is unstable"]
 }
 
