@@ -7,7 +7,7 @@ import ./devices { Pin, Reading }
 import ./wide { Wide }
 
 // There's a voltage for each node, and a current for each part, though only those of the voltage
-// sources are used.
+// sources and the inductors are used.
 pub data Guess { voltages: List<Wide>, source_currents: List<Wide> }
 
 pub fn Guess.all_zero(circuit: Circuit) -> Guess {
@@ -95,6 +95,9 @@ fn adds_up(currents: [F64]) -> Bool {
 }
 
 fn holds_its_voltage(reading: Reading) -> Bool {
+  // A whole picovolt would be printed.
+  if reading.part.device is :inductor { return reading.voltage(0, 1).abs() < 1e-12 }
+
   :voltage_source(volts) = reading.part.device else return true
   (reading.voltage(0, 1) - volts).abs() <= 1e-12 + 1e-9 * volts.abs()
 }

@@ -47,3 +47,15 @@ test "a huge current at a transistor's other pins excuses nothing at its collect
   source_currents: List<Wide> = [Wide(-pins[1].current), wide.zero, wide.zero]
   expect accept(read, Guess { voltages, source_currents }) is none
 }
+
+test "an inductor may not have a voltage that would be printed" {
+  shorted = "L1 a 0 1m\nI1 0 a 1"
+  expect accepts(shorted, [0.0, 0.9e-12], 1.0)
+  expect not accepts(shorted, [0.0, each(1e-12, -1e-12, 1.0, F64.nan())], 1.0)
+  expect not accepts(shorted, [0.0, 0.0], each(0.0, -1.0, F64.infinity()))
+}
+
+test "rounding in an inductor's voltage gives it no power, however large its current" {
+  read = netlist.parse("L1 a 0 1m")
+  expect devices.measure(read.parts[0], [wide.zero, Wide(1e-13)], 1e15).power() == 0.0
+}

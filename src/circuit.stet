@@ -28,12 +28,13 @@ pub const emitter = 2
 
 // A voltage source holds its first pin above its second. A current source drives its current
 // through itself from its first pin to its second, as in SPICE. A diode's first pin is its anode.
-// A capacitor has no size here, so that its size can't change an answer.
+// A capacitor or an inductor has no size here, so that its size can't change an answer.
 pub type Device =
   | resistor(F64)
   | voltage_source(F64)
   | current_source(F64)
   | capacitor
+  | inductor
   | diode(Diode)
   | transistor(Transistor)
 
@@ -45,7 +46,7 @@ pub fn Device.with_value(self, value: F64) -> Device {
     :current_source(_) => :current_source(value)
     :transistor(transistor) => :transistor(Transistor { ..transistor, forward_gain: value })
     :diode(_) => panic("only the temperature varies a diode")
-    :capacitor => panic("nothing varies a capacitor")
+    :capacitor | :inductor => panic("nothing varies a capacitor or an inductor")
   }
 }
 
@@ -55,7 +56,7 @@ pub fn Device.at_temperature(self, celsius: F64) -> Device {
     :diode(diode) => :diode(Diode { ..diode, warmth: Warmth(celsius, diode.emission) })
     :transistor(transistor) =>
       :transistor(Transistor { ..transistor, warmth: Warmth(celsius, 1.0) })
-    :resistor(_) | :voltage_source(_) | :current_source(_) | :capacitor => self
+    :resistor(_) | :voltage_source(_) | :current_source(_) | :capacitor | :inductor => self
   }
 }
 
@@ -79,6 +80,9 @@ pub data Circuit { node_names: List<Text>, parts: List<Part>, variations: List<V
 // current whatever the voltage, so it can't settle a node's voltage.
 pub fn Part.conducts(self) -> Bool { @device is not :current_source(_) | :capacitor }
 
+// Whether the part fixes its voltage whatever the current. An inductor does, as a source of 0 V.
+pub fn Part.fixes_voltage(self) -> Bool { @device is :voltage_source(_) | :inductor }
+
 // The same circuit with every source turned down to this fraction of its value.
 pub fn Circuit.with_supplies_at(self, fraction: F64) -> Circuit {
   parts = @parts.map(part => Part {
@@ -86,7 +90,7 @@ pub fn Circuit.with_supplies_at(self, fraction: F64) -> Circuit {
     device: match part.device {
       :voltage_source(volts) => :voltage_source(volts * fraction)
       :current_source(amps) => :current_source(amps * fraction)
-      :resistor(_) | :capacitor | :diode(_) | :transistor(_) => part.device
+      :resistor(_) | :capacitor | :inductor | :diode(_) | :transistor(_) => part.device
     },
   })
 

@@ -26,7 +26,7 @@ spec fn obeys_its_law(reading: Reading, voltages: [Wide]) -> Bool {
   (first, second) = (reading.pins[0].current, reading.pins[1].current)
   match reading.part.device {
     :resistor(ohms) => identical(first, reading.voltage(0, 1) / ohms) and identical(second, -first)
-    :voltage_source(_) => identical(second, -first)
+    :voltage_source(_) | :inductor => identical(second, -first)
     :current_source(amps) => identical(first, amps) and identical(second, -amps)
     :capacitor => first == 0.0 and second == 0.0
     :diode(_) | :transistor(_) => identical(
@@ -36,13 +36,14 @@ spec fn obeys_its_law(reading: Reading, voltages: [Wide]) -> Bool {
   }
 }
 
-// `source_current` matters only for a voltage source, whose current its voltage doesn't fix.
+// `source_current` matters only for a voltage source or an inductor, whose current its voltage
+// doesn't fix.
 pub fn measure(part: Part, voltages: [Wide], source_current: F64) -> Reading {
   claim identical(result.part, part) and is_taken_at(result, voltages)
 
   currents = match part.device {
     :resistor(ohms) => in_and_out(between(part, 0, 1, voltages).float() / ohms)
-    :voltage_source(_) => in_and_out(source_current)
+    :voltage_source(_) | :inductor => in_and_out(source_current)
     :current_source(amps) => in_and_out(amps)
     :capacitor => in_and_out(0.0)
     :diode(_) | :transistor(_) => semiconductor_currents(part, voltages)
@@ -71,7 +72,7 @@ fn semiconductor_currents(part: Part, voltages: [Wide]) -> List<F64> {
 
 pub fn junctions_of(part: Part) -> List<Junction> {
   match part.device {
-    :resistor(_) | :voltage_source(_) | :current_source(_) | :capacitor => []
+    :resistor(_) | :voltage_source(_) | :current_source(_) | :capacitor | :inductor => []
     :diode(diode) => [
       Junction {
         anode: 0,
@@ -134,7 +135,7 @@ pub fn flows(part: Part, bias: [Wide]) -> List<Flow> {
   }
 
   match part.device {
-    :resistor(_) | :voltage_source(_) | :current_source(_) | :capacitor => []
+    :resistor(_) | :voltage_source(_) | :current_source(_) | :capacitor | :inductor => []
     :diode(_) => [flow_across(all, 0)]
     :transistor(transistor) => [
       flow_across(all, emitter_junction),
@@ -179,6 +180,9 @@ pub fn Reading.injection(self, which: Int) -> F64 {
 
 // The power that the part takes in, which is negative if it supplies power.
 pub fn Reading.power(self) -> F64 {
+  // A large current would otherwise make a power out of the rounding in an inductor's voltage.
+  if @part.device is :inductor { return 0.0 }
+
   last = @pins.size - 1
   var watts = 0.0
   for pin in 0..last { watts += @voltage(pin, last) * @pins[pin].current }

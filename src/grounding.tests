@@ -29,3 +29,7 @@ test "a capacitor is no path to ground" {
   expect floating_names("V1 a 0 1\nC1 a mid 1u\nC2 mid 0 1u\nC3 a out 1u") == "mid out"
   expect floating_names("V1 a 0 1\nC1 a out 1u\nR1 out 0 1meg") == ""
 }
+
+test "an inductor leads to ground" {
+  expect floating_names("I1 0 a 1m\nL1 a b 1m\nL2 0 b 1m\nL3 x y 1m") == "x y"
+}

@@ -759,3 +759,145 @@ test "coupling and bypass capacitors show their voltages, and no current" with s
     expect run_command("", input: input) == CommandResult { stdout }
   })
 }
+
+test "a choke and a coil show their currents, and no voltage" with scenarios {
+  input = """
+    * A tuned stage, with a choke in its supply and a coil as its load
+    VCC vcc 0 9
+    L1  vcc f 4.7mH
+    CF  f   0 100nF
+    R1  f   b 22k
+    R2  b   0 6.8k
+    LT  f   c 10uH
+    CT  f   c 220p
+    Q1  c b e npn
+    RE  e   0 470
+    """
+  stdout = """
+    Node    Voltage
+    vcc   9.00000 V
+    f     9.00000 V
+    b     1.98259 V
+    c     9.00000 V
+    e     1.30139 V
+
+    Part    Voltage      Current        Power
+    VCC   9.00000 V  -3.06048 mA  -27.5443 mW
+    L1          0 V   3.06048 mA          0 W
+    CF    9.00000 V          0 A          0 W
+    R1    7.01741 V   318.973 uA   2.23836 mW
+    R2    1.98259 V   291.558 uA   578.041 uW
+    LT          0 V   2.74150 mA          0 W
+    CT          0 V          0 A          0 W
+    RE    1.30139 V   2.76892 mA   3.60344 mW
+
+    Transistor  Region         Vbe        Vce          Ib          Ic           Ie       Power
+    Q1          active  681.203 mV  7.69861 V  27.4150 uA  2.74150 mA  -2.76892 mA  21.1244 mW
+
+    Solved directly.
+
+    """
+  with_tool(() => {
+    expect run_command("", input: input) == CommandResult { stdout }
+  })
+}
+
+test "capacitors and inductors have a resistor's signs" with scenarios {
+  input = """
+    * A filter on a negative rail
+    V1 raw 0 -15
+    l1 raw mid 1h pmax=1m
+    c1 mid 0 2.2mf pmax=1m
+    R1 mid out 47
+    C2 0 out 1e-3
+    RL out 0 330
+    """
+  stdout = """
+    Node     Voltage
+    raw   -15.0000 V
+    mid   -15.0000 V
+    out   -13.1300 V
+
+    Part     Voltage      Current        Power
+    V1    -15.0000 V   39.7878 mA  -596.817 mW
+    l1           0 V  -39.7878 mA          0 W
+    c1    -15.0000 V          0 A          0 W
+    R1    -1.87003 V  -39.7878 mA   74.4042 mW
+    C2     13.1300 V          0 A          0 W
+    RL    -13.1300 V  -39.7878 mA   522.413 mW
+
+    Solved directly.
+
+    """
+  with_tool(() => {
+    expect run_command("", input: input) == CommandResult { stdout }
+  })
+}
+
+test "capacitors and inductors have rows at the corners" with scenarios {
+  input = """
+    V1 in 0 5 tol=10%
+    L1 in a 100u
+    C1 a 0 47u
+    R1 a 0 110 pmax=250m
+    """
+  stdout = """
+    Node    Voltage
+    in    5.00000 V
+    a     5.00000 V
+
+    Part    Voltage      Current        Power
+    V1    5.00000 V  -45.4545 mA  -227.273 mW
+    L1          0 V   45.4545 mA          0 W
+    C1    5.00000 V          0 A          0 W
+    R1    5.00000 V   45.4545 mA   227.273 mW
+
+    Solved directly.
+
+    Over the nominal circuit and 2 corners:
+
+    Node     Lowest    Highest
+    in    4.50000 V  5.50000 V
+    a     4.50000 V  5.50000 V
+
+    Part  Lowest current  Highest current  Highest power
+    V1       -50.0000 mA      -40.9091 mA    -184.091 mW
+    L1        40.9091 mA       50.0000 mA            0 W
+    C1               0 A              0 A            0 W
+    R1        40.9091 mA       50.0000 mA     275.000 mW
+
+    At V1 high: R1 dissipates 275.000 mW, over its rating of 250.000 mW
+
+    """
+  with_tool(() => {
+    expect run_command("", input: input) == CommandResult { exit_code: 4, stdout }
+  })
+}
+
+test "a bad capacitor or inductor is refused by its line's number" with scenarios {
+  filter = "V1 in 0 5\nL1 in a 1mH\nC1 a 0 10u\nR1 a 0 1k\n"
+  with_tool(() => {
+    expect run_command("", input: filter + "C2 a 0\n")
+      == refusal("line 5: expected Cname NODE NODE FARADS")
+    expect run_command("", input: "V1 in 0 5\nR1 in a 1k\nC1 a 0 10u\nL1 a 0 0\n")
+      == refusal("line 4: an inductance has to be above zero, and 0 isn't")
+    expect run_command("", input: filter + "C2 a 0 10uH\n")
+      == refusal("line 5: 10uH isn't a number such as 4.7kF or 1e-3")
+    expect run_command("", input: filter + "C2 a 0 10u tol=20%\n")
+      == refusal("line 5: tol isn't one of this part's constants (pmax)")
+  })
+}
+
+test "a loop with an inductor in it is refused by name" with scenarios {
+  (added, names) = each(
+    ("L1 in 0 1m", "V1, L1"),
+    ("L1 in out 1m\nL2 out 0 1m\nL3 out spur 1m", "V1, L1, L2"),
+    ("L1 in out 1m\nL2 in out 2m", "L1, L2"),
+    ("L1 out out 1m", "L1"),
+    ("V2 x 0 0\nL1 x 0 1m", "V2, L1"),
+  )
+  with_tool(() => {
+    expect run_command("", input: divider + added)
+      == refusal("a loop of voltage sources or inductors: {names}")
+  })
+}

@@ -17,6 +17,7 @@ table Kind       | letter: Str | pin_count: Size | form: Str {
   voltage_source | "v"         | 2               | "Vname PLUS MINUS VOLTS"
   current_source | "i"         | 2               | "Iname FROM TO AMPS"
   capacitor      | "c"         | 2               | "Cname NODE NODE FARADS"
+  inductor       | "l"         | 2               | "Lname NODE NODE HENRIES"
   diode          | "d"         | 2               | "Dname ANODE CATHODE [MODEL]"
   transistor     | "q"         | 3               | "Qname COLLECTOR BASE EMITTER npn|pnp|MODEL"
 }
@@ -205,7 +206,7 @@ fn limits_of(device: Device, constants: Constants) -> Limits? {
       (value * (1.0 - tolerance), value * (1.0 + tolerance))
     }
     :transistor(transistor) => gain_limits(transistor.forward_gain, constants)
-    :capacitor | :diode(_) => none
+    :capacitor | :inductor | :diode(_) => none
   }
 }
 
@@ -262,9 +263,8 @@ fn kind_of(name: Str) -> Kind {
   }
 
   fail mistake(match lower_name[0] {
-    'l' => "{name}: an inductor is a wire to steady current, so list it as a source of 0 V"
     '.' => "{name} isn't a command that's supported"
-    else => "{name}: a part's name begins with R, C, V, I, D or Q, and a comment with *"
+    else => "{name}: a part's name begins with R, C, L, V, I, D or Q, and a comment with *"
   })
 }
 
@@ -295,6 +295,10 @@ fn Draft.read_device(
     :capacitor => {
       _ = read_positive(value_word(kind, words), :farads, "a capacitance")
       :capacitor
+    }
+    :inductor => {
+      _ = read_positive(value_word(kind, words), :henries, "an inductance")
+      :inductor
     }
     :diode | :transistor => {
       var model = @model_for(kind, words)

@@ -32,7 +32,6 @@ test "a line that isn't understood is refused by its number" {
   expect complaint("V1 a 0 1e-999") == "1: 1e-999 is too close to zero to work with"
   expect complaint("V1 a b 5A") == "1: 5A isn't a number such as 4.7kV or 1e-3"
   expect complaint("R1 a b 1\nr1 b 0 1") == "2: there's already a part called r1"
-  expect complaint("L1 a b 1u").starts_with("1: L1: an inductor is a wire")
   expect complaint("My amplifier").starts_with("1: My: a part's name begins with R")
   expect complaint(".tran 1u 1m") == "1: .tran isn't a command that's supported"
   expect complaint(".op R1 a b 1") == "1: nothing may follow .op on its line"
@@ -350,4 +349,25 @@ test "a capacitor needs one size above zero, in its own unit, and takes only a r
   expect complaint("C1 a b 1MF").starts_with("1: 1MF is ambiguous")
   expect complaint("C1 a b 1u tol=20%") == "1: tol isn't one of this part's constants (pmax)"
   expect complaint("C1 a b 1u ic=1") == "1: ic isn't one of this part's constants (pmax)"
+}
+
+test "an inductor is the same part, whatever its size and however that's written" {
+  size = each("100u", "4.7mH", "1h", "1e-3", "10µH", "1f", "1fH", "3e-308", "1e308")
+  expect parse("l1 a b {size} pmax=1m").parts
+    == [Part { name: "l1", pins: [1, 2], device: :inductor, rating: 1e-3 }]
+}
+
+test "an inductor needs one size above zero, in its own unit, and takes only a rating" {
+  expect complaint("\nL1 a {each("", "b", "b pmax=1", "b DC 1m", "b 1m 2A")}")
+    == "2: expected Lname NODE NODE HENRIES"
+  for size in ["0", "-1mH", "0H"] {
+    expect complaint("L1 a b {size}") == "1: an inductance has to be above zero, and {size} isn't"
+  }
+
+  for size in ["10uF", "1ohm", "H", "1mHH", "1mHz", "1e999"] {
+    expect complaint("L1 a b {size}").starts_with("1: {size} isn't a number")
+  }
+
+  expect complaint("L1 a b 1MH").starts_with("1: 1MH is ambiguous")
+  expect complaint("L1 a b 1m tol=20%") == "1: tol isn't one of this part's constants (pmax)"
 }

@@ -10,7 +10,7 @@ import ./wide { Wide }
 const max_iterations = 100
 
 // The circuit's tangent at some voltages. Its unknowns are the change in each node's voltage, and
-// then the current in each voltage source.
+// then the current in each voltage source. Throughout this module, an inductor is a source of 0 V.
 type Tangent {
   system: linear.System,
   voltages: [Wide],
@@ -89,7 +89,7 @@ fn has_settled(before: [Wide], after: [Wide]) -> Bool {
 
 // `biases` says where to take the tangent of each junction of each part.
 fn Tangent.new(circuit: Circuit, voltages: [Wide], biases: [List<Wide>]) -> Tangent {
-  source_count = circuit.parts.count(part => part.device is :voltage_source(_))
+  source_count = circuit.parts.count(part => part.fixes_voltage())
   var tangent = Tangent { system: linear.System(voltages.size + source_count), voltages }
 
   // Ground's balance follows from the others, so its equation says that it doesn't move.
@@ -119,6 +119,7 @@ fn Tangent.add_part(edit self, at: Int, part: Part, bias: [Wide]) {
     :voltage_source(volts) => @add_voltage_source(at, ends, volts)
     :current_source(amps) => @add_current(ends, Wide(amps))
     :capacitor => {}
+    :inductor => @add_voltage_source(at, ends, 0.0)
     :diode(_) | :transistor(_) => @add_semiconductor(part, bias)
   }
 }

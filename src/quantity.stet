@@ -8,6 +8,7 @@ pub table Unit | symbol: Str | floor: F64 {
   amps         | "A"         | 1e-15
   ohms         | "ohm"       | 1e-15
   farads       | "F"         | 1e-15
+  henries      | "H"         | 1e-15
   watts        | "W"         | 1e-15
   ratio        | ""          | 1e-15
 }

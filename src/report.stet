@@ -202,7 +202,9 @@ pub fn wiring_faults(circuit: Circuit, wiring: BadWiring) -> List<Text> {
   }
 
   if wiring.source_loop is some(sources) {
-    faults.push("a loop of voltage sources: {sources.map(at => circuit.parts[at].name).join(", ")}")
+    has_inductor = sources.any(at => circuit.parts[at].device is :inductor)
+    kinds = if has_inductor { "voltage sources or inductors" } else { "voltage sources" }
+    faults.push("a loop of {kinds}: {sources.map(at => circuit.parts[at].name).join(", ")}")
   }
 
   faults

@@ -1,5 +1,6 @@
 // Splits a circuit into sections that can't disturb one another, since they share only rails. A
-// rail is ground, or a node that voltage sources alone tie to ground, so nothing can move it.
+// rail is ground, or a node that voltage sources and inductors alone tie to ground, so that no
+// steady current can move it.
 
 import graph { UnionFind }
 import ./circuit { Circuit, Node, Part, ground }
@@ -32,7 +33,7 @@ pub fn split(whole: Circuit) -> List<Section> {
 fn rails(whole: Circuit) -> List<Bool> {
   var tied = UnionFind()
   for part in whole.parts {
-    if part.device is :voltage_source(_) { _ = tied.union(part.pins[0], part.pins[1]) }
+    if part.fixes_voltage() { _ = tied.union(part.pins[0], part.pins[1]) }
   }
 
   List.filled_by(whole.node_names.size, node => tied.find(node) == tied.find(ground))

@@ -1,4 +1,5 @@
 // Finds a loop of voltage sources, around which any current could flow, or none could.
+// Throughout this module, an inductor is a source of 0 V.
 
 part source_loops_proofs
 
@@ -9,7 +10,7 @@ spec data Loop { sources: List<Int>, nodes: List<Int> }
 
 spec fn is_source_between(parts: [Part], at: Int, a: Int, b: Int) -> Bool {
   0 <= at < parts.size
-    and parts[at].device is :voltage_source(_)
+    and parts[at].device is :voltage_source(_) | :inductor
     and ((parts[at].pins[0] == a and parts[at].pins[1] == b)
       or (parts[at].pins[0] == b and parts[at].pins[1] == a))
 }
@@ -75,7 +76,7 @@ fn closes_loop(places: [Place], at: Int, part: Part) -> Bool {
   a = places[part.pins[0]]
   b = places[part.pins[1]]
   is_in_forest = (a.depth > b.depth and a.source == at) or (b.depth > a.depth and b.source == at)
-  part.device is :voltage_source(_) and not is_in_forest
+  part.fixes_voltage() and not is_in_forest
 }
 
 fn other_end(source: Part, node: Node) -> Node {
@@ -91,7 +92,7 @@ fn span_forest(circuit: Circuit) -> List<Place> {
   for at, part in circuit.parts {
     invariant are_sources_at_their_nodes(circuit.parts, sources_at)
 
-    if part.device is not :voltage_source(_) { continue }
+    if not part.fixes_voltage() { continue }
     for pin in part.pins { sources_at[pin].push(at) }
   }
 

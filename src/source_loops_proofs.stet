@@ -63,7 +63,7 @@ spec fn hangs_within(parts: [Part], places: [Place], seen: Set<Node>) -> Bool {
 
 spec fn is_left_out(parts: [Part], places: [Place], at: Int) -> Bool {
   0 <= at < parts.size
-    and parts[at].device is :voltage_source(_)
+    and parts[at].device is :voltage_source(_) | :inductor
     and every place in places { place.source != at }
 }
 

@@ -60,7 +60,15 @@ test "two flip-flops at their midpoints don't hide each other" {
     == ["this balance is unstable"]
 }
 
-type Rail = top | stacked
+test "an inductor doesn't change whether a balance is stable" {
+  supply = each("L1 raw top 1m", "L1 raw mid 1m\nL2 top mid 1m", "R0 raw mid 1\nL1 mid top 1m")
+  for (feedback, count) in [("90k", 1), ("110k", 0)] {
+    expect warnings_for(flip_flop(feedback).replace("V1 top 0 5", "V1 raw 0 5\n{supply}")).size
+      == count
+  }
+}
+
+type Rail = top | stacked | choked
 
 // If `has_meter`, there's a source of 0 V in the stage, which touches no rail.
 data Stage { is_bistable: Bool, rail: Rail, has_meter: Bool }
@@ -82,7 +90,7 @@ fn stage_lines(number: Int, stage: Stage) -> Text {
 }
 
 test "stages that share only supplies get a warning exactly if one is unstable" (stages: Stages) {
-  var text = "V1 top 0 5\nV2 stacked top 4\nR1 stacked 0 1k\n"
+  var text = "V1 top 0 5\nV2 stacked top 4\nR1 stacked 0 1k\nL1 top choked 1m\nC1 choked 0 1u\n"
   for number, stage in stages { text.add(stage_lines(number, stage)) }
   expect warnings_for(text).size == if stages.any(stage => stage.is_bistable) { 1 } else { 0 }
 }
