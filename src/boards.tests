@@ -74,7 +74,7 @@ fn Board.inverter_chain(edit self) {
 }
 
 // Every stage is fed through resistors, so there's always an answer.
-fn check_board(seed: u64, celsius: F64? = none) -> Answer {
+fn random_board(seed: u64) -> List<Element> {
   var board = Board { rng: random.new(seed) }
   volts = board.between(5.0, 60.0)
   board.elements.push(:supply(supply, volts))
@@ -89,7 +89,11 @@ fn check_board(seed: u64, celsius: F64? = none) -> Answer {
     }
   }
 
-  textbook.solve_and_check(board.elements, celsius)
+  board.elements
+}
+
+fn check_board(seed: u64, celsius: F64? = none) -> Answer {
+  textbook.solve_and_check(random_board(seed), celsius)
 }
 
 test "a board of switching stages is solved, and obeys the textbook" (seed: u64) {
@@ -100,6 +104,11 @@ test "a board of switching stages is solved, and obeys the textbook" (seed: u64)
 test "a board is solved at the coldest and the hottest temperature" (seed: u64, is_hot: Bool) {
   set_time_limit(120s)
   _ = check_board(seed, if is_hot { 200.0 } else { -100.0 })
+}
+
+test "a board is solved with its capacitors and inductors in" (seed: u64) {
+  set_time_limit(120s)
+  _ = textbook.solve_and_check(textbook.with_capacitors_and_inductors(random_board(seed), seed))
 }
 
 // If hardly any did, the settling could break unnoticed.

@@ -104,6 +104,16 @@ test "a power amplifier is solved at the coldest and the hottest temperature" (s
   _ = textbook.solve_and_check(random_amplifier(seed), each(-100.0, 200.0))
 }
 
+test "a power amplifier rests at the same voltages with its capacitors and inductors in" (
+  seed: u64,
+) {
+  dressed = textbook.with_capacitors_and_inductors(random_amplifier(seed), seed)
+  answer = textbook.solve_and_check(dressed)
+  for node, volts in check_amplifier(seed).voltages {
+    expect answer.voltages[node].is_near(volts, 1e-6)
+  }
+}
+
 // About a fifth do. If hardly any did, the ramp could break unnoticed.
 test "many of the amplifiers need the ramp" {
   var ramped = 0

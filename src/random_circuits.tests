@@ -93,3 +93,19 @@ test "a latch with nothing between its transistors is followed to its new state"
   seed = each(17398, 149481, 255799, 255935, 317137, 322805, 455727, 708001, 724345)
   _ = textbook.solve_and_check(bare_circuit(u64(seed), is_stiff: false))
 }
+
+test "a circuit with capacitors and inductors is solved, and obeys the textbook" (seed: u64) {
+  var rng = random.new(seed)
+  plain = if rng.chance(0.5) {
+    random_circuit(edit rng)
+  } else {
+    bare_circuit(seed, is_stiff: false)
+  }
+
+  _ = textbook.solve_and_check(textbook.with_capacitors_and_inductors(plain, seed))
+}
+
+test "an inductor shows no voltage and no power, even with an absurd current" (seed: u64) {
+  elements = textbook.with_capacitors_and_inductors(bare_circuit(seed, is_stiff: true), seed)
+  _ = textbook.solve_and_check(elements) catch solver.NoBalance(_) { return }
+}

@@ -2,7 +2,7 @@ import ./netlist
 import ./solver
 
 type Place = Int where 0 <= it < 5
-type Wire = resistor | voltage_source | current_source
+type Wire = resistor | voltage_source | current_source | capacitor | inductor
 type Wiring = List<(Wire, Place, Place)> where 1 <= it.size <= 8
 
 const place_names: List<Text> = ["0", "Top", "b", "7", "out"]
@@ -30,7 +30,7 @@ fn names_after(faults: [Text], start: Str) -> List<Text> {
 }
 
 test "a refusal names the floating nodes, and one loop's sources" (wiring: Wiring) {
-  names = List.filled_by(wiring.size, i => "{"RVI"[Int(wiring[i].0)..][..1]}{i}")
+  names = List.filled_by(wiring.size, i => "{"RVICL"[Int(wiring[i].0)..][..1]}{i}")
   lines = List.filled_by(
     wiring.size,
     i => "{names[i]} {place_names[wiring[i].1]} {place_names[wiring[i].2]} 1",
@@ -39,7 +39,7 @@ test "a refusal names the floating nodes, and one loop's sources" (wiring: Wirin
   var faults = List<Text>()
   _ = solver.solve(read) catch BadWiring(found) { faults = wiring_faults(read, found) }
 
-  labels = groups(wiring.filter(wire => wire.0 != :current_source))
+  labels = groups(wiring.filter(wire => wire.0 is not :current_source | :capacitor))
   var floating = List<Text>()
   for place, name in place_names {
     is_used = wiring.any(wire => wire.1 == place or wire.2 == place)
@@ -48,10 +48,15 @@ test "a refusal names the floating nodes, and one loop's sources" (wiring: Wirin
 
   expect names_after(faults, "no conducting path to ground from node").sorted() == floating.sorted()
 
-  looped = names_after(faults, "a loop of voltage sources:")
-    .map(name => wiring[names.find(name) else panic("no part is called {name}")])
-  expect looped.all(wire => wire.0 == :voltage_source)
-  expect has_loop(looped) == has_loop(wiring.filter(wire => wire.0 == :voltage_source))
+  plain = names_after(faults, "a loop of voltage sources:")
+  mixed = names_after(faults, "a loop of voltage sources or inductors:")
+  expect plain.all(name => name.starts_with("V"))
+  expect mixed.is_empty() or mixed.any(name => name.starts_with("L"))
+
+  looped =
+    (plain + mixed).map(name => wiring[names.find(name) else panic("no part is called {name}")])
+  expect looped.all(wire => wire.0 is :voltage_source | :inductor)
+  expect has_loop(looped) == has_loop(wiring.filter(wire => wire.0 is :voltage_source | :inductor))
   for spared in 0..looped.size { expect not has_loop(looped[..spared] + looped[spared + 1..]) }
 }
 
@@ -60,6 +65,8 @@ table Kind       | letter: Str | pin_count: Size | value: Str {
   resistor       | "R"         | 2               | "1k"
   voltage_source | "V"         | 2               | "0"
   current_source | "I"         | 2               | "0"
+  capacitor      | "C"         | 2               | "1u"
+  inductor       | "L"         | 2               | "1m"
   diode          | "D"         | 2               | ""
   transistor     | "Q"         | 3               | "npn"
 }

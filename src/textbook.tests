@@ -1,6 +1,7 @@
 // Checks an answer, and the report that's printed of it, against the textbook's equations, which
 // are written out here without any of the program's code.
 
+import random
 import ./balance { OperatingPoint }
 import ./netlist
 import ./report
@@ -25,6 +26,8 @@ pub type Element =
   | supply(node: Int, volts: F64)
   | resistor(from: Int, to: Int, ohms: F64)
   | pump(from: Int, to: Int, amps: F64)
+  | capacitor(from: Int, to: Int, farads: F64)
+  | inductor(from: Int, to: Int, henries: F64)
   | diode(from: Int, to: Int)
   | bipolar(Bipolar)
 
@@ -33,6 +36,8 @@ fn line_for(number: Int, element: Element) -> Text {
     :supply(node, volts) => "V{number} {node} 0 {volts}"
     :resistor(from, to, ohms) => "R{number} {from} {to} {ohms}"
     :pump(from, to, amps) => "I{number} {from} {to} {amps}"
+    :capacitor(from, to, farads) => "C{number} {from} {to} {farads}"
+    :inductor(from, to, henries) => "L{number} {from} {to} {henries}"
     :diode(from, to) => "D{number} {from} {to} is=1p n=1.5"
     :bipolar(q) => {
       polarity = if q.sign > 0.0 { "npn" } else { "pnp" }
@@ -43,13 +48,15 @@ fn line_for(number: Int, element: Element) -> Text {
   "{line} pmax={rating}"
 }
 
-// The current that each pin draws from its node.
-fn drawn(element: Element, v: [F64], supply_current: F64, heat: Heat) -> List<(Int, F64)> {
+// The current that each pin draws from its node. `found_current` is for a supply or an inductor.
+fn drawn(element: Element, v: [F64], found_current: F64, heat: Heat) -> List<(Int, F64)> {
   Heat { thermal, growth } = heat
   (from, to, amps) = match element {
-    :supply(node, _) => (node, 0, supply_current)
+    :supply(node, _) => (node, 0, found_current)
     :resistor(a, b, ohms) => (a, b, (v[a] - v[b]) / ohms)
     :pump(a, b, pumped) => (a, b, pumped)
+    :capacitor(a, b, _) => (a, b, 0.0)
+    :inductor(a, b, _) => (a, b, found_current)
     :diode(a, b) => {
       saturation = 1e-12 * growth.pow(1.0 / 1.5)
       (a, b, saturation * (((v[a] - v[b]) / (1.5 * thermal)).exp() - 1.0) + 1e-12 * (v[a] - v[b]))
@@ -65,6 +72,55 @@ fn drawn(element: Element, v: [F64], supply_current: F64, heat: Heat) -> List<(I
   }
 
   [(from, amps), (to, -amps)]
+}
+
+// The same circuit with inductors in series with some of its parts, and capacitors between any of
+// its nodes. It has an answer if the original does.
+pub fn with_capacitors_and_inductors(elements: [Element], seed: u64) -> List<Element> {
+  var rng = random.new(~seed), dressed = List<Element>(), spare = 0
+  for element in elements {
+    for node in nodes_of(element) { spare = max(spare, node + 1) }
+  }
+
+  for element in elements {
+    if rng.chance(0.7) {
+      dressed.push(element)
+      continue
+    }
+
+    (node, henries) = (nodes_of(element)[0], 10.0.pow(-9.0 * rng.float()))
+    (from, to) = if rng.chance(0.5) { (node, spare) } else { (spare, node) }
+    dressed.append([with_first_pin_on(spare, element), :inductor(from, to, henries)])
+    spare += 1
+  }
+
+  for _ in 0..rng.between(1, 8) {
+    (from, to, farads) = (rng.below(spare), rng.below(spare), 10.0.pow(-12.0 * rng.float()))
+    dressed.insert(rng.below(dressed.size), :capacitor(from, to, farads))
+  }
+
+  dressed
+}
+
+fn nodes_of(element: Element) -> List<Int> {
+  match element {
+    :supply(node, _) => [node, 0]
+    :resistor(a, b, _) | :pump(a, b, _) | :capacitor(a, b, _) | :inductor(a, b, _) => [a, b]
+    :diode(a, b) => [a, b]
+    :bipolar(q) => [q.c, q.b, q.e]
+  }
+}
+
+fn with_first_pin_on(node: Int, element: Element) -> Element {
+  match element {
+    :supply(_, volts) => :supply(node, volts)
+    :resistor(_, to, ohms) => :resistor(node, to, ohms)
+    :pump(_, to, amps) => :pump(node, to, amps)
+    :capacitor(_, to, farads) => :capacitor(node, to, farads)
+    :inductor(_, to, henries) => :inductor(node, to, henries)
+    :diode(_, to) => :diode(node, to)
+    :bipolar(q) => :bipolar(Bipolar { ..q, c: node })
+  }
 }
 
 // `voltages` are by the numbers that the elements give their nodes.
@@ -95,6 +151,7 @@ fn check_equations(elements: [Element], voltages: [F64], point: OperatingPoint, 
   var net = List.filled(voltages.size, 0.0), largest = List.filled(voltages.size, 0.0)
   for at, element in elements {
     if element is :supply(node, volts) { expect (voltages[node] - volts).abs() <= 1e-12 }
+    if element is :inductor(a, b, _) { expect (voltages[a] - voltages[b]).abs() <= 1e-12 }
 
     reading = point.readings[at]
     var power = 0.0, scale = 0.0
@@ -169,6 +226,9 @@ fn check_report(elements: [Element], names: [Text], v: [F64], printed: Str, heat
       currents[from].push(amount(row, 2))
       currents[to].push(-amount(row, 2))
     }
+
+    if element is :capacitor(_, _, _) { expect row[2..] == ["0", "A", "0", "W"] }
+    if element is :inductor(_, _, _) { expect row[..2] == ["0", "V"] and row[4..] == ["0", "W"] }
 
     // Six digits can't tell which side of its rating a power is, if it's printed as just that.
     power = amount(row, row.size - 2)
