@@ -4,6 +4,7 @@
 import math
 import ./circuit { Circuit, ground }
 import ./devices { Pin, Reading }
+import ./quantity { Unit }
 import ./wide { Wide }
 
 // There's a voltage for each node, and a current for each part, though only those of the voltage
@@ -31,6 +32,18 @@ pub type OperatingPoint { pub readonly voltages: List<Wide>, pub readonly readin
   claim every reading in @readings {
     if reading.part.device is :voltage_source(volts) {
       (reading.voltage(0, 1) - volts).abs() <= 1e-12 + 1e-9 * volts.abs()
+    }
+  }
+  // A capacitor has no current, an inductor has less voltage than is printed, and neither has
+  // power.
+  claim every reading in @readings {
+    if reading.part.device is :capacitor {
+      reading.pins[0].current == 0.0 and reading.power() == 0.0
+    }
+  }
+  claim every reading in @readings {
+    if reading.part.device is :inductor {
+      reading.voltage(0, 1).abs() < Unit.volts.floor and reading.power() == 0.0
     }
   }
   // Every power is a number, which can be printed and compared with a rating.
@@ -74,11 +87,6 @@ pub fn accept(circuit: Circuit, guess: Guess) -> OperatingPoint? {
   if not readings.all(reading => reading.power().is_finite()) { return none }
   currents = currents_by_node(all_pins(readings), guess.voltages.size)
   if not currents.all(adds_up) { return none }
-
-  // The currents that were added up are the ones that OperatingPoint's claims speak of.
-  prove every node in 0..guess.voltages.size {
-    identical(currents[node], currents_at(readings, node)) and adds_up(currents_at(readings, node))
-  }
 
   OperatingPoint { voltages: guess.voltages, readings }
 }

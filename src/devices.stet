@@ -180,6 +180,8 @@ pub fn Reading.injection(self, which: Int) -> F64 {
 
 // The power that the part takes in, which is negative if it supplies power.
 pub fn Reading.power(self) -> F64 {
+  claim if @pins.size == 2 and @pins[0].current == 0.0 and result.is_finite() { result == 0.0 }
+
   // A large current would otherwise make a power out of the rounding in an inductor's voltage.
   if @part.device is :inductor { return 0.0 }
 
