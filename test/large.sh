@@ -59,6 +59,24 @@ awk 'BEGIN { for (i = 0; i < 100000; i++) print "V" i, i, (i + 1) % 100000, 1 }'
 [ "$code" = 1 ]
 [ "$(tr ',' '\n' < out | wc -l)" -eq 100000 ]
 
+# A filter of 33,000 sections, each with an inductor, a resistor and a capacitor.
+awk 'BEGIN {
+  print "V1 n33000 0 33\nVEND n0 0 0"
+  for (i = 1; i <= 33000; i++) {
+    print "L" i, "n" i, "m" i, "1mH\nR" i, "m" i, "n" (i - 1), "1\nC" i, "m" i, "0 10uF"
+  }
+}' | "$PROGRAM" > out
+[ "$(grep -cE '^L[0-9]+ +0 V +1\.00000 mA +0 W$' out)" = 33000 ]
+[ "$(grep -cE '^C[0-9]+ .* 0 A +0 W$' out)" = 33000 ]
+expect_line '^C11000 +11\.0000 V '
+
+# A chain of 100,000 inductors carries its load's current.
+awk 'BEGIN {
+  print "V1 n0 0 10\nR1 n100000 0 1k"
+  for (i = 0; i < 100000; i++) print "L" i, "n" i, "n" (i + 1), "1u"
+}' | "$PROGRAM" > out
+[ "$(grep -cE '^L[0-9]+ +0 V +10\.0000 mA +0 W$' out)" = 100000 ]
+
 # The most that may vary is 16 things. Here they're a supply and a chain of 15 resistors.
 awk 'BEGIN {
   print "V1 n15 0 15 tol=10%\nR0 n1 0 1k tol=10% pmax=1.3m"
