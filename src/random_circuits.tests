@@ -109,3 +109,9 @@ test "an inductor shows no voltage and no power, even with an absurd current" (s
   elements = textbook.with_capacitors_and_inductors(bare_circuit(seed, is_stiff: true), seed)
   _ = textbook.solve_and_check(elements) catch solver.NoBalance(_) { return }
 }
+
+test "an inductor to ground has no power, though rounding leaves a trace of a voltage" {
+  seed = u64(each(110, 213))
+  elements = textbook.with_capacitors_and_inductors(bare_circuit(seed, is_stiff: true), seed)
+  _ = textbook.solve_and_check(elements)
+}

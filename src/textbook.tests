@@ -163,7 +163,11 @@ fn check_equations(elements: [Element], voltages: [F64], point: OperatingPoint, 
       scale += voltages[node].abs() * (1e-12 + 1e-9 * amps.abs())
     }
 
-    expect (reading.power() - power).abs() <= scale + 1e-24
+    if element is :inductor(_, _, _) {
+      expect reading.power() == 0.0
+    } else {
+      expect (reading.power() - power).abs() <= scale + 1e-24
+    }
   }
 
   for node in 0..voltages.size { expect net[node].abs() <= 1e-12 + 1e-9 * largest[node] }
