@@ -16,7 +16,7 @@
 10. The size of a capacitor or an inductor changes no answer.
 
 ## Other rules that a user would notice
-- Each junction leaks 1 pS, as in SPICE, so it's a path to ground whichever way it's biased. An inductor is one too. A current source or a capacitor isn't, so a node that only they reach is refused, even the far end of an output capacitor.
+- Each junction leaks 1 pS, as in SPICE, so it's a path to ground whichever way it's biased. An inductor is one too. A current source or a capacitor isn't.
 - Floating nodes and a loop of sources or inductors are reported together. Of several loops, one is named at a time.
 - A loop is refused even if its voltages agree, as with an inductor across a source of 0 V, or with both ends on one node.
 - A resistance, a capacitance, an inductance and every constant must be above zero. A constant that the model doesn't have, such as `rs` in a vendor's model, is refused.

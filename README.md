@@ -1,8 +1,9 @@
 # bias
 
-Finds where a circuit of resistors, sources, diodes and bipolar transistors rests with no signal
-applied. It reports voltages, currents, each transistor's operating region, and any part that
-dissipates more than its rating. It can check every corner of tolerance, gain and temperature too.
+Finds where a circuit of resistors, capacitors, inductors, sources, diodes and bipolar transistors
+rests with no signal applied. It reports voltages, currents, each transistor's operating region, and
+any part that dissipates more than its rating. It can check every corner of tolerance, gain and
+temperature too.
 
 It uses Newton's method with limited junction steps. If that fails it ramps the supplies up from
 zero, and if the ramp stalls where a latch snaps, it lets the circuit settle from there.
@@ -53,13 +54,14 @@ code doesn't change.
     Warning: only R2 is connected to node bsae: is a name misspelled?
 
 A balance that's found to be unstable, such as a flip-flop's midpoint, is printed with a warning too.
-But **no warning doesn't mean stable.** Stability depends on capacitances that the netlist doesn't
-give. The check misses oscillation, and can miss two unstable stages behind one supply resistor.
+But **no warning doesn't mean stable.** Stability depends on capacitances and inductances, and the
+check doesn't use their sizes. It misses oscillation, and can miss two unstable stages behind one
+supply resistor.
 
 | Exit code | Meaning |
 |-|-|
 | 0 | Solved |
-| 1 | Refused: a bad line, a node with no conducting path to ground, a loop of voltage sources, or over 16 things that vary |
+| 1 | Refused: a bad line, a node with no conducting path to ground, a loop of voltage sources or inductors, or over 16 things that vary |
 | 2 | A bad command line, or input or output failed |
 | 3 | No steady state was found, nominally or at a corner, so no voltages are printed |
 | 4 | Solved, but a part is over its rating, nominally or at a corner |
@@ -109,6 +111,8 @@ part can be over its rating in between, and not be reported.
 | Line | Constants, with their defaults |
 |-|-|
 | `Rname NODE NODE OHMS` | |
+| `Cname NODE NODE FARADS` | |
+| `Lname NODE NODE HENRIES` | |
 | `Vname PLUS MINUS [DC] VOLTS` | |
 | `Iname FROM TO [DC] AMPS`, which draws from FROM and feeds TO | |
 | `Dname ANODE CATHODE [MODEL]` | `is=1e-14 n=1` |
@@ -121,10 +125,16 @@ part can be over its rating in between, and not be reported.
   gain `bfmin`, a high gain `bfmax`, or both.
 - Ground is `0` or `gnd`. Case doesn't matter in names. `*` begins a comment line, and `;` a comment
   at the end of one. `.op` and `.end` are allowed, but unlike in SPICE there's no title line.
-- A number may end in `f p n u m k meg g t`, and then in its unit (`V A ohm W`). `1M` is refused,
-  since SPICE means milli by it and people mean mega. So is a current with a lower-case `a` straight
-  after its number, which other simulators read as atto: write `100A` or `100e-18`, and not `100a`.
-- Leave capacitors out, and list an inductor as a source of 0 V.
+- A number may end in `f p n u m k meg g t`, and then in its unit (`V A ohm F H W`). `1M` is
+  refused, since SPICE means milli by it and people mean mega. So is a current with a lower-case `a`
+  straight after its number, which other simulators read as atto: write `100A` or `100e-18`, and not
+  `100a`.
+- A capacitor passes no steady current, so it's no path to ground: give the far end of an output
+  capacitor its load. An electrolytic's plus goes to its first node if its voltage is positive.
+- An inductor has no steady voltage, so a loop made only of inductors and voltage sources is refused,
+  even two inductors in parallel. Put each winding's resistance in series with it.
+- A capacitor's or an inductor's size has to be above zero, but changes no answer. Its power is 0 W,
+  and it takes no `tol`.
 
 Diodes follow Shockley's equation and transistors the Ebers-Moll model, with no series resistance
 or breakdown. Constants are given for 27 °C. At T kelvin, with T0 = 300.15 and Vt = kT/q, junctions
@@ -146,21 +156,24 @@ worded from.
 
 **Checked on every run:** the currents at each node add up to within 1 fA plus a billionth of the
 largest of them, ground is at 0 V, each voltage source has its voltage to within 1 pV plus a
-billionth, and no power overflows. An answer that fails this check is dropped. It's proved that:
+billionth, each inductor has less than 1 pV, and no power overflows. An answer that fails this check
+is dropped. It's proved that:
 - The check keeps to those tolerances, and nothing but the report of an answer that passed it goes
   to standard output, apart from `--help`.
 - That answer is for the circuit as it was listed, at full supplies and with nothing added. It has
   one reading for each part, taken at the answer's own voltages.
 - No report is printed unless every corner has such an answer too.
+- In that answer a capacitor's current is exactly zero, and so is a capacitor's or an inductor's
+  power. That they're printed as 0, as an inductor's voltage is, is only tested.
 - A resistor's current follows Ohm's law, and a current source passes its current. A diode's or a
   transistor's currents are what the device equations give, but those equations are only tested, as
   is the 32-digit arithmetic that they and the voltage across a part are worked out in.
 
 **Proved:**
 - The solver refuses a circuit's wiring exactly when a node has no conducting path to ground, or
-  there's a loop of voltage sources.
+  there's a loop of voltage sources, inductors or both. A capacitor is no path.
 - The nodes that it blames are exactly those with no such path. If there's a loop it names one, and
-  the sources that it names form that loop, with none to spare.
+  the parts that it names form that loop, with none to spare.
 - The nodes that are found to have only one part are exactly those, other than ground, that do. Each
   is found once, in order, with that part. That each then gets its warning is only tested.
 - Every transistor gets a region, and the currents that its junctions inject fit that region's
@@ -177,7 +190,8 @@ billionth, and no power overflows. An answer that fails this check is dropped. I
 
 **Only tested:**
 - Reading the netlist. A sample with a character dropped, or a stray one put in, has to
-  be refused or read differently.
+  be refused or read differently. A capacitor's or an inductor's size is the exception: the circuit
+  has nowhere to keep it, which is why it changes no answer.
 - That a voltage is right to its printed digits. A node that's held only by leakage can balance a
   volt from its answer, so the solver also waits until the voltages have stopped moving.
 - The regions and warnings at corners, and which corner is named. The tests draw circuits, edit the
@@ -186,5 +200,6 @@ billionth, and no power overflows. An answer that fails this check is dropped. I
 - That the solver finds an answer when there is one. The tests draw power amplifiers, a fifth of
   which need the ramp, boards of thyristors and Schmitt triggers, many of which have to settle, and
   random circuits with and without resistors on their junctions. They're drawn from -100 to 200 °C
-  too. Each answer is checked against separately written equations, and the printed currents have to
-  add up at every node. A script solves circuits of up to 100,000 parts, and one of 65,536 corners.
+  too, and with capacitors and inductors. Each answer is checked against separately written
+  equations, and the printed currents have to add up at every node. A script solves circuits of up
+  to 100,000 parts, and one of 65,536 corners.
