@@ -150,56 +150,62 @@ no part of what a junction injects.
 
 ## What's proved, checked and tested
 
-The proofs are about calls that return, so they don't rule out a panic or an endless search. They
-begin at the circuit that the netlist's reader returns, and end at the values that the report is
-worded from.
+The proofs begin after the netlist has been read, and end before the report is written. So where
+something is proved to be found, or to be zero, it's only tested that the report then shows it. Nor
+do they rule out a crash, an endless search, or giving up on a circuit that has an answer.
 
-**Checked on every run:** the currents at each node add up to within 1 fA plus a billionth of the
-largest of them, ground is at 0 V, each voltage source has its voltage to within 1 pV plus a
-billionth, each inductor has less than 1 pV, and no power overflows. An answer that fails this check
-is dropped. It's proved that:
-- The check keeps to those tolerances, and nothing but the report of an answer that passed it goes
-  to standard output, apart from `--help`.
-- That answer is for the circuit as it was listed, at full supplies and with nothing added. It has
-  one reading for each part, taken at the answer's own voltages.
-- No report is printed unless every corner has such an answer too.
-- In that answer a capacitor's current is exactly zero, and so is a capacitor's or an inductor's
-  power. That they're printed as 0, as an inductor's voltage is, is only tested.
-- A resistor's current follows Ohm's law, and a current source passes its current. A diode's or a
-  transistor's currents are what the device equations give, but those equations are only tested, as
-  is the 32-digit arithmetic that they and the voltage across a part are worked out in.
+**Checked on every run.** An answer is dropped unless:
+- The currents at each node add up, to within 1 fA plus a billionth of the largest of them.
+- Ground is at 0 V, each voltage source has its voltage to within 1 pV plus a billionth, and each
+  inductor has less than 1 pV.
+- No power overflows.
 
-**Proved:**
-- The solver refuses a circuit's wiring exactly when a node has no conducting path to ground, or
-  there's a loop of voltage sources, inductors or both. A capacitor is no path.
-- The nodes that it blames are exactly those with no such path. If there's a loop it names one, and
-  the parts that it names form that loop, with none to spare.
+**Proved of the answer:**
+- The check keeps to those tolerances. No report is printed unless the nominal circuit and every
+  corner have an answer that passed it. Nothing else goes to standard output, apart from `--help`.
+- The answer is for the circuit as it was listed, at full supplies and with nothing added. Each
+  part's currents are worked out from the answer's own voltages.
+- A resistor follows Ohm's law, a current source passes its current, and a diode or a transistor
+  passes what the program's equations for it give.
+- A capacitor's current is exactly zero, and so is a capacitor's or an inductor's power.
+
+**Proved of the wiring:**
+- Wiring is refused exactly when a node has no conducting path to ground, or there's a loop of
+  voltage sources, inductors or both. A capacitor or a current source is no path. A junction is one,
+  even when it's off.
+- The nodes that are blamed are exactly those with no such path. If there's a loop, one is named, and
+  the parts that are named form that loop, with none to spare.
 - The nodes that are found to have only one part are exactly those, other than ground, that do. Each
-  is found once, in order, with that part. That each then gets its warning is only tested.
-- Every transistor gets a region, and the currents that its junctions inject fit that region's
-  definition and no other. None is saturated unless its collector's junction injects a forward
-  current. Working out those currents is only tested, as is that they take a forward bias.
-- Every part that's a millionth over its rating is found, for ratings from 1e-30 to 1e30 W, and no
-  part that's within its rating is. A run that prints its report counts as solved if none was found,
-  and as overloaded otherwise. That holds for the nominal circuit and for every corner, and the
-  corner that's named for an overload has that power. Working out the power is only tested.
+  is found once, in order, with that part.
+
+**Proved of regions, ratings and corners:**
+- Every transistor gets the one region whose definition fits what its junctions inject. None is
+  saturated unless its collector's junction injects a forward current.
+- Every part that's at least a millionth over its rating, nominally or at a corner, is found, for
+  ratings from 1e-30 to 1e30 W. No part that's within its rating is. A run that prints its report
+  ends as overloaded if one was found, and as solved otherwise.
+- An overload that's found at a corner gives the part's power at that corner.
 - Each lowest and highest is what the nominal circuit or some corner gives when it's solved by
   itself, and none of them gives a value beyond it.
-- No corner changes the wiring or a rating. That the corners are every mix of low and high, with the
-  right values, is only tested.
+- No corner changes which nodes a part is on, or its rating.
 
 **Only tested:**
-- Reading the netlist. A sample with a character dropped, or a stray one put in, has to
-  be refused or read differently. A capacitor's or an inductor's size is the exception: the circuit
-  has nowhere to keep it, which is why it changes no answer.
+- Reading the netlist. A sample with a character dropped, or a stray one put in, has to be refused or
+  read differently, unless the change is to a capacitor's or an inductor's size.
+- That such a size changes no answer. It's checked as it's read, and then thrown away.
+- The formulas that the proofs take on trust: the diode's and the transistor's equations, the effect
+  of temperature, a part's power, and the 32-digit arithmetic that voltages are worked out in. So it's
+  only tested that a junction needs a forward bias to inject a forward current.
 - That a voltage is right to its printed digits. A node that's held only by leakage can balance a
   volt from its answer, so the solver also waits until the voltages have stopped moving.
+- That the corners are every mix of low and high, with the right values and nothing else changed.
 - The regions and warnings at corners, and which corner is named. The tests draw circuits, edit the
   netlist for each corner, and compare the report with those of the edited netlists.
 - The wording of the report and of refusals, the warnings, and the exit codes' numbers.
-- That the solver finds an answer when there is one. The tests draw power amplifiers, a fifth of
-  which need the ramp, boards of thyristors and Schmitt triggers, many of which have to settle, and
-  random circuits with and without resistors on their junctions. They're drawn from -100 to 200 °C
-  too, and with capacitors and inductors. Each answer is checked against separately written
-  equations, and the printed currents have to add up at every node. A script solves circuits of up
-  to 100,000 parts, and one of 65,536 corners.
+- That the solver finds an answer when there is one. It can miss, so **exit code 3 doesn't mean that
+  the circuit has no steady state.** The tests draw power amplifiers, a fifth of which need the ramp,
+  boards of thyristors and Schmitt triggers, many of which have to settle, and random circuits with
+  and without resistors on their junctions. They're drawn from -100 to 200 °C too, and with
+  capacitors and inductors. Each answer is checked against separately written equations, and the
+  printed currents have to add up at every node. A script solves circuits of up to 100,000 parts, and
+  one of 65,536 corners.
