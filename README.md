@@ -6,7 +6,10 @@ any part that dissipates more than its rating. It can check every corner of tole
 temperature too.
 
 It uses Newton's method with limited junction steps. If that fails it ramps the supplies up from
-zero, and if the ramp stalls where a latch snaps, it lets the circuit settle from there.
+zero, and if the ramp stalls where a latch snaps, it lets the circuit settle from there. If that
+fails too, as it often does for an active filter, it puts a resistor across each junction and eases
+those away. Getting that far takes some seconds for a filter of three op-amps, and as long again at
+each corner. The report says which way worked.
 
 ## Running it
 
@@ -206,6 +209,7 @@ do they rule out a crash, an endless search, or giving up on a circuit that has 
   the circuit has no steady state.** The tests draw power amplifiers, a fifth of which need the ramp,
   boards of thyristors and Schmitt triggers, many of which have to settle, and random circuits with
   and without resistors on their junctions. They're drawn from -100 to 200 °C too, and with
-  capacitors and inductors. Each answer is checked against separately written equations, and the
-  printed currents have to add up at every node. A script solves circuits of up to 100,000 parts, and
-  one of 65,536 corners.
+  capacitors and inductors. Active filters, which try the shunts, are drawn from -100 to 125 °C, and
+  have to rest at their working points. Each answer is checked against separately written equations,
+  and the printed currents have to add up at every node. A script solves circuits of up to 100,000
+  parts, and one of 65,536 corners.

@@ -2,6 +2,8 @@
 // one by one as the supplies rise. So the ramp often stalls, and the settling then oscillates.
 
 import random
+import ./shunts
+import ./solver { Solution }
 import ./textbook { Answer, Bipolar, Element }
 
 const ground = 0
@@ -126,21 +128,29 @@ fn random_filter(seed: u64) -> Filter {
   filter
 }
 
-fn check_filter(seed: u64, celsius: F64) -> Answer {
-  filter = random_filter(seed)
-  answer = textbook.solve_and_check(filter.elements, celsius)
-
-  // The feedback holds each op-amp's inputs together, which it wouldn't with an output at a rail.
-  for (plus, minus) in filter.op_amp_inputs {
-    expect answer.voltages[plus].is_near(answer.voltages[minus], 0.02)
-  }
-
-  answer
+// The feedback holds each op-amp's inputs together, which it wouldn't with an output at a rail.
+fn Filter.is_working(self, answer: Answer) -> Bool {
+  @op_amp_inputs.all(((plus, minus)) => answer.voltages[plus].is_near(answer.voltages[minus], 0.02))
 }
 
-// A filter can take many seconds, so these seeds are few and fixed.
+// The ramp and the settling take many seconds to give up, so these seeds are few and fixed.
 test "an active filter is solved, and rests where its feedback holds it" {
   set_time_limit(120s)
   (seed, celsius) = each((0, 27.0), (1, 27.0), (2, -40.0), (3, 85.0), (4, 125.0), (5, 27.0))
-  _ = check_filter(u64(seed), celsius)
+  filter = random_filter(u64(seed))
+  expect filter.is_working(textbook.solve_and_check(filter.elements, celsius))
+}
+
+// Any hotter, and leakage can swamp an op-amp's bias currents.
+type Celsius = Int where -100 <= it <= 125
+
+test "the shunts alone find any filter's working point" (seed: u64, celsius: Celsius) {
+  set_time_limit(120s)
+  filter = random_filter(seed)
+  answer = textbook.check_solver(filter.elements, F64(celsius), read => Solution {
+    point: shunts.ease_away(read) else panic("no steady state was found"),
+    method: :shunted,
+  })
+
+  expect filter.is_working(answer)
 }

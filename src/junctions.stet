@@ -36,3 +36,10 @@ pub fn Junction.limit_step(self, previous: F64, proposed: F64) -> F64 {
   if proposed <= knee or proposed - start <= 2.0 * @scale { return proposed }
   start + @scale * ((proposed - start) / @scale).log1p()
 }
+
+// How much of a change in bias the tangent is good for, as a fraction of up to one. That's any
+// amount of reverse bias, and `scale` volts of forward bias, whether it's gained or lost.
+pub fn Junction.trusted_fraction(self, bias: F64, change: F64) -> F64 {
+  if max(bias, bias + change) <= 0.0 { return 1.0 }
+  min((max(-bias, 0.0) + @scale) / change.abs(), 1.0)
+}

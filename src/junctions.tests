@@ -28,6 +28,13 @@ test "a rise is never reversed or enlarged" (millivolts: i16, rise: u32) {
   expect previous <= silicon.limit_step(previous, proposed) <= proposed
 }
 
+test "a tangent is trusted until the slope of a forward bias has changed e-fold" {
+  expect silicon.trusted_fraction(-3.0, each(-1e3, 0.0, 3.0)) == 1.0
+  expect silicon.trusted_fraction(0.6, each(-0.02, 0.0, 0.02)) == 1.0
+  expect silicon.trusted_fraction(0.6, each(-10.0, 10.0)) == thermal_voltage / 10.0
+  expect silicon.trusted_fraction(-3.0, 10.0) == (3.0 + thermal_voltage) / 10.0
+}
+
 test "a current is right to a fifth of a femtoamp, however large it is" (step: u16) {
   junction = Junction { ..silicon, saturation_current: each(1e-25, 1e-14, 1e-6) }
   volts = Wide(F64(step)).over(Wide(4e4))

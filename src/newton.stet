@@ -39,6 +39,46 @@ pub fn solve(circuit: Circuit, start: [Wide]) -> OperatingPoint? {
   none
 }
 
+// Like `solve`, but for a start from which that goes around in circles, as it does when amplifiers
+// in a loop throw each other from rail to rail. Each step goes only as far as its tangent is good
+// for, so the imbalance at every node shrinks in proportion. That path can fold back, with the
+// imbalance growing for a while, and the determinant's sign says when (Branin's method).
+pub fn creep(circuit: Circuit, start: [Wide], max_steps: Int) -> OperatingPoint? {
+  claim if result is some(point) { balance.is_point_of(point, circuit) }
+
+  var voltages = copy start
+  for _ in 0..max_steps {
+    biases = circuit.parts.map(part => devices.biases(part, voltages))
+    guess = try Tangent(circuit, voltages, biases).next_guess(circuit)
+    is_folded_back = has_odd_runaways(circuit, biases)
+    changes = List.filled_by(voltages.size, node => {
+      change = guess.voltages[node].minus(voltages[node])
+      if is_folded_back { change.negated() } else { change }
+    })
+
+    fraction = trusted_fraction(circuit, biases, changes)
+    if fraction == 1.0 and not is_folded_back { return solve(circuit, voltages) }
+    for node, change in changes {
+      voltages[node] = voltages[node].plus(change.times(Wide(fraction)))
+    }
+  }
+
+  none
+}
+
+// How much of these changes in the nodes' voltages every junction's tangent is good for.
+fn trusted_fraction(circuit: Circuit, biases: [List<Wide>], changes: [Wide]) -> F64 {
+  var fraction = 1.0
+  for at, part in circuit.parts {
+    shifts = devices.biases(part, changes)
+    for i, junction in devices.junctions_of(part) {
+      fraction = min(fraction, junction.trusted_fraction(biases[at][i].float(), shifts[i].float()))
+    }
+  }
+
+  fraction
+}
+
 // Whether the slightest disturbance would grow, as at the midpoint of a flip-flop. An even number
 // of modes that run away within one section goes unnoticed.
 pub fn is_unstable(circuit: Circuit, point: OperatingPoint) -> Bool {

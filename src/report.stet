@@ -92,6 +92,7 @@ fn method_line(method: Method) -> Text {
     :direct => "Solved directly.\n"
     :ramped(steps) => "Solved by ramping the supplies in {steps} steps.\n"
     :settled => "Solved by ramping the supplies, and then letting the circuit settle.\n"
+    :shunted => "Solved by shunting the junctions, and then easing the shunts away.\n"
   }
 }
 

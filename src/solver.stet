@@ -5,6 +5,7 @@ import ./circuit { Circuit, Node, Part, Transistor }
 import ./devices { Reading }
 import ./grounding
 import ./newton
+import ./shunts
 import ./source_loops
 import ./wide { Wide }
 
@@ -15,7 +16,7 @@ pub data BadWiring { floating: List<Node>, source_loop: List<Int>? }
 // `readings` are from there.
 pub data NoBalance { reached: F64, readings: List<Reading> }
 
-pub type Method = direct | ramped(steps: Int) | settled
+pub type Method = direct | ramped(steps: Int) | settled | shunted
 
 pub data Solution { point: OperatingPoint, method: Method }
 
@@ -89,8 +90,12 @@ fn ramp(circuit: Circuit) -> Solution {
     }
   }
 
-  point = settle(circuit, voltages) else fail NoBalance { reached, readings }
-  Solution { point, method: :settled }
+  if settle(circuit, voltages) is some(point) { return Solution { point, method: :settled } }
+
+  // This is often quicker than settling. But if it came first, a circuit with several steady states
+  // could get a different one.
+  point = shunts.ease_away(circuit) else fail NoBalance { reached, readings }
+  Solution { point, method: :shunted }
 }
 
 // A ramp stalls where positive feedback snaps the circuit into another state, as in a latch. This

@@ -3,9 +3,10 @@
 
 import random
 import ./balance { OperatingPoint }
+import ./circuit { Circuit }
 import ./netlist
 import ./report
-import ./solver { Method }
+import ./solver { Method, Solution }
 
 // Every part is rated for this many watts.
 const rating = 0.01
@@ -128,10 +129,18 @@ pub data Answer { voltages: List<F64>, method: Method }
 
 // Fails as the solver does if there's no answer.
 pub fn solve_and_check(elements: [Element], celsius: F64? = none) -> Answer {
+  check_solver(elements, celsius, solver.solve)
+}
+
+pub fn check_solver<E>(
+  elements: [Element],
+  celsius: F64?,
+  solve: fn(Circuit) -> Solution fails E,
+) -> Answer {
   lines = List.filled_by(elements.size, i => line_for(i, elements[i]))
   setting = if celsius is some(degrees) { ".temp {degrees}\n" } else { "" }
   read = netlist.parse(setting + lines.join("\n"))
-  solution = solver.solve(read)
+  solution = solve(read)
 
   numbers = read.node_names.map(name => name.to_int() else panic("nodes are named by number"))
   var voltages = List.filled(numbers.size, 0.0)

@@ -38,20 +38,25 @@ state_variable_filter() {
   "$1" 0 q a hp; "$1" 1 0 m1 bp; "$1" 2 0 m2 lp
 }
 
-# Adds the supplies to the parts on standard input, which have semicolons between them.
-solve() { { echo "VCC vcc 0 12;VEE vee 0 -12"; cat; } | tr ';' '\n' | "$PROGRAM" > out; }
+# Adds supplies of this many volts to the parts on standard input, which semicolons separate.
+solve() { { echo "VCC vcc 0 $1;VEE vee 0 -$1"; cat; } | tr ';' '\n' | "$PROGRAM" > out; }
 
-{ echo "VI i 0 0"; state_variable_filter lm358 10k; } | solve
+{ echo "VI i 0 0"; state_variable_filter lm358 10k; } | solve 12
 expect_line '^lp +-5\.41896 mV$'
 expect_line '^bp +-1\.69678 mV$'
 expect_line '^hp +-1\.69678 mV$'
+expect_line '^Solved by shunting the junctions, and then easing the shunts away\.$'
+
+# Here even the smallest shunts need Newton's method to creep.
+{ echo ".temp -100;VI i 0 0"; state_variable_filter lm358 10k; } | solve 4
+expect_line '^bp +-974\.007 uV$'
 
 # A Tow-Thomas filter.
 {
   echo "VI i 0 0;R1 i a 10k;RQ a bp 47k;C1 a bp 10n;R2 bp b 10k;C2 b lp 10n"
   echo "R3 lp c 10k;R4 c o 10k;R5 o a 10k"
   lm358 0 0 a bp; lm358 1 0 b lp; lm358 2 0 c o
-} | solve
+} | solve 12
 expect_line '^bp +-1\.69678 mV$'
 expect_line '^o +-3\.39008 mV$'
 
@@ -60,11 +65,11 @@ unmatched_filter() {
   state_variable_filter ua741 4.7k
 }
 
-unmatched_filter 125 | solve
+unmatched_filter 125 | solve 12
 expect_line '^lp +-498\.482 mV$'
 expect_line '^bp +1\.18317 mV$'
 expect_line '^hp +1\.18271 mV$'
 
-unmatched_filter "-40 27 125" | solve
+unmatched_filter "-40 27 125" | solve 12
 expect_line '^Over the nominal circuit and 2 corners:$'
 expect_line '^lp .* -498\.482 mV'
