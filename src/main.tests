@@ -150,6 +150,15 @@ test "a netlist can't send control codes to the terminal" with scenarios {
   })
 }
 
+test "a control code or a blank Braille cell can't make a second node" with scenarios {
+  with_tool(() => {
+    expect run_command("", input: "V1 a 0 5\nR1 a b 1k\nR2 b\u{1} 0 1k\nR3 b 0 1k\n")
+      == refusal("line 3: there's an invisible character, U+0001, in b\u{fffd}")
+    expect run_command("", input: "V1 a 0 5\nR1 a b 1k\nR2 b\u{2800} 0 1k\nR3 b 0 1k\n")
+      == refusal("line 3: there's an invisible character, U+2800, in b\u{2800}")
+  })
+}
+
 test "no voltage is printed if a collector's current is lost beside its base's" with scenarios {
   with_tool(() => {
     failed = run_command("", input: "VCC vcc 0 12\nVB b 0 {each(3, 5)}\nRC vcc c 1k\nQ1 c b 0 npn")
