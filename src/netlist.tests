@@ -1,3 +1,5 @@
+import unicode
+
 fn complaint(text: Str) -> Text {
   _ = parse(text) catch e {
     return match e {
@@ -198,6 +200,37 @@ test "no invisible character changes the circuit, wherever it stands" {
       or parse(edited) == parse(strict_sample)
     expect parse("{strict_sample} ; {unseen}\n* {unseen}") == parse(strict_sample)
   }
+}
+
+// Every control code, space and format character that Unicode has, apart from the signs that go
+// over or under a number in Arabic, Syriac and Kaithi, which can be seen. Then the blank Braille
+// cell.
+fn unseen_characters() -> List<Char> {
+  var unseen = List<Char>()
+  for code in 0..0x110000 {
+    c = Char.of(u32(code)) else continue
+    if code is 0x600..=0x8ff | 0x110bd | 0x110cd and code != 0x61c { continue }
+    if c.is_space() or unicode.category(c) is :control | :format { unseen.push(c) }
+  }
+
+  unseen + ['\u{2800}']
+}
+
+test "only a space, a tab or a line ending may go unseen, outside a comment" {
+  for unseen in unseen_characters() {
+    if unseen is ' ' | '\t' | '\r' | '\n' { continue }
+    for line in ["#", "#* note", "#R2 b 0 1", "R#2 b 0 1", "R2 b# 0 1", "R2 b # 0 1", "R2 b 0 1#"] {
+      expect complaint("R1 b 0 1\n{line.replace("#", "{unseen}")}\n").starts_with("2: ")
+    }
+
+    if unseen is '\u{b}' | '\u{c}' | '\u{85}' | '\u{2028}' | '\u{2029}' { continue }
+    expect parse("\t* a{unseen}b\r\nR1\tb 0 1\t; a{unseen}b\r\n") == parse("R1 b 0 1")
+  }
+}
+
+test "a name may have a Braille cell with dots, or any other character that can be seen" {
+  name = each("\u{2801}", "\u{28ff}", "~", "\u{a1}", "\u{600}1", "\u{3a9}")
+  expect parse("R1 b b{name} 1").node_names == ["0", "b", "b{name}"]
 }
 
 test "nothing that Unicode calls a line break hides a part in a comment" {
