@@ -25,7 +25,7 @@
 - A number other than zero is refused if it's smaller than about 2e-308, with or without its multiplier.
 - A `.model` may have one pair of parentheses, around all of its constants.
 - Lines end in LF or CR LF. A lone CR or any other line break within a line is refused, even in a comment.
-- A no-break space or any other invisible character is refused, except in a comment.
+- A no-break space, a control code, the blank Braille cell or any other invisible character is refused, except in a comment. That includes a form feed at either end of a line, but not a tab or a line ending.
 - Apart from those, mistakes in `.model` lines are reported before those in other lines. Only comments may follow `.end`.
 - An accented letter in a name may be typed as one character or two.
 - A part that's exactly at its rating isn't over it. A source counts only the power that it takes in.

@@ -702,11 +702,11 @@ test "a junction that's overdriven only at a corner is named" with scenarios {
   })
 }
 
-test "a finding can't send control codes to the terminal" with scenarios {
+test "a finding can't send what's unsafe to print to the terminal" with scenarios {
   with_tool(() => {
-    printed = run_command("", input: "V\u{1b} a 0 1 tol=5%\nD\u{1b} a 0").stdout
+    printed = run_command("", input: "V\u{10fe9b} a 0 1 tol=5%\nD\u{10fe9b} a 0").stdout
     expect printed.contains("\nAt V\u{fffd} high: a junction of D\u{fffd} carries ")
-    expect not printed.contains("\u{1b}")
+    expect not printed.contains("\u{10fe9b}")
   })
 }
 

@@ -118,9 +118,17 @@ fn check_line_endings(text: Str) {
   }
 }
 
+// U+2800 is the blank Braille cell, which Unicode counts as a symbol. The ranges beside it are the
+// format controls that it doesn't count as ignorable.
+fn is_invisible(c: Char) -> Bool {
+  is_control_code = c is '\u{0}'..='\u{1f}' | '\u{7f}'..='\u{9f}'
+  is_blank = c is '\u{2800}' | '\u{fff9}'..='\u{fffb}' | '\u{13430}'..='\u{1343f}'
+  is_control_code or is_blank or c.is_space() or unicode.is_default_ignorable(c)
+}
+
 // An invisible character would make two nodes of what looks like one name.
 fn check_is_visible(word: Str) {
-  if word.chars.first_where(c => c.is_space() or unicode.is_default_ignorable(c)) is some(found) {
+  if word.chars.first_where(is_invisible) is some(found) {
     fail mistake("there's an invisible character, {code_point(found)}, in {word}")
   }
 }
@@ -135,14 +143,19 @@ fn for_each_line(lines: [List<Text>], handle: fn(Text, [Text]) fails Mistake) {
   }
 }
 
+// `words` and `trim` would also pass over a form feed, which has to be refused.
+const separators = ascii_set(" \t\r")
+
 // A line's words, without its comment.
 fn words_of(line: Str) -> List<Text> {
-  if line.trim_start().starts_with("*") { return [] }
+  if line.trim_chars(separators).starts_with("*") { return [] }
   (content, _) = line.cut(';')
   words_in(content.replace("=", " = "))
 }
 
-fn words_in(text: Str) -> List<Text> { text.words().map(word => "{word}") }
+fn words_in(text: Str) -> List<Text> {
+  text.split_in(separators).filter(word => not word.is_empty()).map(word => "{word}")
+}
 
 fn Draft.read_line(edit self, first: Str, rest: [Text]) {
   if @has_ended { fail mistake("only comments may follow .end") }

@@ -77,7 +77,7 @@ const spellings: List<List<Text>> = [
   ["Top", "top"],
   ["b", "B"],
   ["out,", "Out,"],
-  ["x\u{1b}", "X\u{1b}"],
+  ["x\u{10fe9b}", "X\u{10fe9b}"],
 ]
 
 data Listed { kind: Kind, places: [Place; 3], spelling: Int } where 0 <= spelling <= 1
@@ -88,12 +88,12 @@ fn Listed.pins(self) -> List<Place> { copy @places[..@kind.pin_count] }
 test "a report warns of exactly the nodes that one part has to itself" (listing: Listing) {
   var text = "", parts_on = Map<Int, Set<Text>>()
   for number, listed in listing {
-    name = "{listed.kind.letter}{number}\u{7}"
+    name = "{listed.kind.letter}{number}\u{10fe87}"
     nodes = listed.pins().map(place => spellings[place][listed.spelling])
     text.add("{name} {nodes.join(" ")} {listed.kind.value}\n")
     for place in listed.pins() {
       if place != 0 {
-        parts_on.get_or_insert(place, Set()).add(name.replace("\u{7}", "\u{fffd}"))
+        parts_on.get_or_insert(place, Set()).add(name.replace("\u{10fe87}", "\u{fffd}"))
       }
     }
   }
