@@ -56,6 +56,11 @@ code doesn't change.
 
     Warning: only R2 is connected to node bsae: is a name misspelled?
 
+So does a transistor whose emitter junction is reverse-biased by over 5 V, since a real one breaks
+down near 6 V. A diode or a collector junction gets one only beyond 1 kV.
+
+    Warning: the emitter junction of Q1 is reverse-biased by 11.8812 V: breakdown isn't modeled
+
 A balance that's found to be unstable, such as a flip-flop's midpoint, is printed with a warning too.
 But **no warning doesn't mean stable.** Stability depends on capacitances and inductances, and the
 check doesn't use their sizes. It misses oscillation, and can miss two unstable stages behind one

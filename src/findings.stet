@@ -18,6 +18,7 @@ pub data Findings {
   regions: List<List<Finding<Region>>>,
   overloads: List<Finding<Overload>?>,
   junction_warnings: List<Finding<Text>?>,
+  emitter_warnings: List<Finding<Text>?>,
   unstable_at: Corner? = none,
 }
 
@@ -26,6 +27,7 @@ pub fn Findings.new(part_count: Size) -> Findings {
     regions: List.filled(part_count, []),
     overloads: List.filled(part_count, none),
     junction_warnings: List.filled(part_count, none),
+    emitter_warnings: List.filled(part_count, none),
   }
 }
 
@@ -67,6 +69,10 @@ pub fn Findings.take_in(edit self, corner: Corner, varied: Circuit, point: Opera
     if @junction_warnings[at] is none and warnings.strain(reading) is some(warning) {
       @junction_warnings[at] = Finding { corner, what: warning }
     }
+
+    if @emitter_warnings[at] is none and warnings.emitter_breakdown(reading) is some(warning) {
+      @emitter_warnings[at] = Finding { corner, what: warning }
+    }
   }
 
   if @unstable_at is none and newton.is_unstable(varied, point) { @unstable_at = corner }
@@ -85,6 +91,7 @@ pub fn Findings.drop_nominal(edit self, circuit: Circuit, nominal: OperatingPoin
   for at, reading in nominal.readings {
     @regions[at].retain(found => found.what != regions.region_of(reading))
     if warnings.strain(reading) is not none { @junction_warnings[at] = none }
+    if warnings.emitter_breakdown(reading) is not none { @emitter_warnings[at] = none }
   }
 
   if newton.is_unstable(circuit, nominal) { @unstable_at = none }

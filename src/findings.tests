@@ -54,6 +54,15 @@ test "a junction warning is skipped only for a part that has one nominally" {
   ]
 }
 
+test "an emitter warning is skipped only for a transistor that has one nominally" {
+  // Nominally, Q1 has only an emitter warning, and Q2 has only one for its collector's junction.
+  stages = "V1 a 0 990 tol=5%\nV2 b 0 4.9 tol=5%\nV3 c 0 2k\nQ2 c 0 b npn\nQ1 0 0 a npn"
+  expect found_in(stages).map(line => line.trim_suffix(": breakdown isn't modeled")) == [
+    "At V1 high, V2 low: a junction of Q1 is reverse-biased by 1.03950 kV",
+    "At V1 low, V2 high: the emitter junction of Q2 is reverse-biased by 5.14500 V",
+  ]
+}
+
 // The loop's gain is above one where both feedback resistors are below about 100k.
 fn flip_flop(feedback: Str) -> Text {
   """

@@ -910,3 +910,119 @@ test "a loop with an inductor in it is refused by name" with scenarios {
       == refusal("a loop of voltage sources or inductors: {names}")
   })
 }
+
+test "an emitter junction that would break down gets a warning" with scenarios {
+  input = """
+    * Q1 is held off by the negative rail, and Q2 by the positive one
+    VCC vcc 0 12
+    VEE vee 0 -12
+    RB1 vee b1 10k
+    RC1 vcc c1 1k
+    Q1 c1 b1 0 npn
+    RB2 vcc b2 10k
+    RC2 vee c2 1k
+    Q2 c2 b2 0 pnp
+    RD1 b1 0 1meg
+    RD2 b2 0 10k
+    RL1 c1 0 10k
+    RL2 c2 0 10k
+    """
+  stdout = """
+    Node     Voltage
+    vcc    12.0000 V
+    vee   -12.0000 V
+    b1    -11.8812 V
+    c1     10.9091 V
+    b2     6.00000 V
+    c2    -10.9091 V
+
+    Part      Voltage      Current        Power
+    VCC     12.0000 V  -1.69091 mA  -20.2909 mW
+    VEE    -12.0000 V   1.10279 mA  -13.2335 mW
+    RB1   -118.812 mV  -11.8812 uA   1.41163 uW
+    RC1     1.09091 V   1.09091 mA   1.19008 mW
+    RB2     6.00000 V   600.000 uA   3.60000 mW
+    RC2    -1.09091 V  -1.09091 mA   1.19008 mW
+    RD1    -11.8812 V  -11.8812 uA   141.163 uW
+    RD2     6.00000 V   600.000 uA   3.60000 mW
+    RL1     10.9091 V   1.09091 mA   11.9008 mW
+    RL2    -10.9091 V  -1.09091 mA   11.9008 mW
+
+    Transistor  Region         Vbe         Vce           Ib           Ic           Ie       Power
+    Q1          cutoff  -11.8812 V   10.9091 V  -34.6816 pA   22.8003 pA   11.8813 pA  660.789 pW
+    Q2          cutoff   6.00000 V  -10.9091 V   22.9192 pA  -16.9191 pA  -6.00010 pA  322.087 pW
+
+    Warning: the emitter junction of Q1 is reverse-biased by 11.8812 V: breakdown isn't modeled
+    Warning: the emitter junction of Q2 is reverse-biased by 6.00000 V: breakdown isn't modeled
+
+    Solved directly.
+
+    """
+  with_tool(() => {
+    expect run_command("", input: input) == CommandResult { stdout }
+  })
+}
+
+test "an emitter junction that would break down only at a corner is named" with scenarios {
+  input = """
+    VCC vcc 0 12
+    VB off 0 -5 tol=10%
+    RB off b 1k
+    RD b 0 100k
+    RC vcc c 1k
+    RL c 0 10k
+    Q1 c b 0 npn
+    """
+  stdout = """
+    Node     Voltage
+    vcc    12.0000 V
+    off   -5.00000 V
+    b     -4.95050 V
+    c      10.9091 V
+
+    Part      Voltage      Current        Power
+    VCC     12.0000 V  -1.09091 mA  -13.0909 mW
+    VB     -5.00000 V   49.5050 uA  -247.525 uW
+    RB    -49.5050 mV  -49.5050 uA   2.45074 uW
+    RD     -4.95050 V  -49.5050 uA   245.074 uW
+    RC      1.09091 V   1.09091 mA   1.19008 mW
+    RL      10.9091 V   1.09091 mA   11.9008 mW
+
+    Transistor  Region         Vbe        Vce           Ib          Ic          Ie       Power
+    Q1          cutoff  -4.95050 V  10.9091 V  -20.8202 pA  15.8696 pA  4.95060 pA  276.193 pW
+
+    Solved directly.
+
+    Over the nominal circuit and 2 corners:
+
+    Node      Lowest     Highest
+    vcc    12.0000 V   12.0000 V
+    off   -5.50000 V  -4.50000 V
+    b     -5.44554 V  -4.45545 V
+    c      10.9091 V   10.9091 V
+
+    Part  Lowest current  Highest current  Highest power
+    VCC      -1.09091 mA      -1.09091 mA    -13.0909 mW
+    VB        44.5545 uA       54.4555 uA    -200.495 uW
+    RB       -54.4555 uA      -44.5545 uA     2.96540 uW
+    RD       -54.4554 uA      -44.5545 uA     296.540 uW
+    RC        1.09091 mA       1.09091 mA     1.19008 mW
+    RL        1.09091 mA       1.09091 mA     11.9008 mW
+
+    Transistor  Lowest Vce  Highest Vce   Lowest Ic  Highest Ic  Highest power
+    Q1           10.9091 V    10.9091 V  15.3745 pA  16.3646 pA     297.292 pW
+
+    At VB high: the emitter junction of Q1 is reverse-biased by 5.44554 V: breakdown isn't modeled
+
+    """
+  with_tool(() => {
+    expect run_command("", input: input) == CommandResult { stdout }
+  })
+}
+
+test "a run that prints no voltages doesn't warn of an emitter junction" with scenarios {
+  overdriven = "V1 a 0 100\nD1 a 0\n"
+  with_tool(() => {
+    expect run_command("", input: overdriven + "Q1 a 0 a npn") == run_command("", input: overdriven)
+  })
+}

@@ -168,7 +168,7 @@ fn finding_lines(circuit: Circuit, findings: Findings) -> Text {
     lines.add(finding_line(circuit, found.corner, message))
   }
 
-  for first in findings.junction_warnings {
+  for first in findings.junction_warnings + findings.emitter_warnings {
     if first is some(found) { lines.add(finding_line(circuit, found.corner, found.what)) }
   }
 

@@ -56,8 +56,8 @@ fn Drawing.transistor(edit self, polarity: Str, pins: [Int]) {
   @lines.push(Line { name, listed: "{nominal} bfmin={low} bfmax={high}", nominal, ends })
 }
 
-// Two stages on a supply of either sign, which may be coupled as a flip-flop, and a diode that may
-// be overdriven.
+// Two stages on a supply of either sign, which may be coupled as a flip-flop, a diode that may
+// be overdriven, and a transistor whose emitter junction may break down.
 fn random_lines(seed: u64) -> List<Line> {
   var drawing = Drawing { rng: random.new(seed) }
   (sign, polarity) = if drawing.rng.chance(0.5) { (1.0, "npn") } else { (-1.0, "pnp") }
@@ -82,6 +82,8 @@ fn random_lines(seed: u64) -> List<Line> {
     },
   )
   drawing.diode([6, 0])
+  drawing.linear("V", [7, 0], sign * drawing.between(4.0, 5.5))
+  drawing.transistor(polarity, [0, 0, 7])
 
   (low, middle, high) =
     (drawing.rng.between(-100, 0), drawing.rng.between(10, 90), drawing.rng.between(100, 200))
@@ -170,7 +172,9 @@ fn expected_findings(lines: [Line], nominal: Str, runs: [(Text, Text)]) -> List<
     expected.append(worst)
   }
 
-  for start in lines.map(line => "a junction of {line.name} ") + ["this balance is unstable"] {
+  junctions = lines.map(line => "a junction of {line.name} ")
+  emitters = lines.map(line => "the emitter junction of {line.name} ")
+  for start in junctions + emitters + ["this balance is unstable"] {
     if warning_that_starts(nominal, start) is not none { continue }
     for (corner, printed) in runs {
       warning = warning_that_starts(printed, start) else continue
@@ -218,7 +222,8 @@ test "the drawn circuits have every kind of finding" {
   set_time_limit(120s)
   found = List.filled_by(40, seed => check_corners(u64(seed)).join("\n"))
   for words in [
-    "saturation", "active", "cutoff", "dissipates", "carries", "reverse-biased", "unstable",
+    "saturation", "active", "cutoff", "dissipates", "carries", "reverse-biased", "emitter",
+    "unstable",
   ] {
     expect found.any(text => text.contains(words))
   }

@@ -20,6 +20,36 @@ test "a current that's forced backward through a diode is named" {
     == ["a junction of D1 is reverse-biased by 1.00000 GV: breakdown isn't modeled"]
 }
 
+fn breakdown_of(name: Str, volts: Str) -> Text {
+  "the emitter junction of {name} is reverse-biased by {volts}: breakdown isn't modeled"
+}
+
+test "an emitter junction may be reverse-biased by 5 V and no more, wherever its emitter is" {
+  (polarity, sign) = each(("npn", ""), ("pnp", "-"))
+  for tenths in 0..=200 {
+    stage = "VB b 0 {sign}{tenths}e-1\nRB b 0 1k\nQ1 e b e {polarity}\nVE e 0 {sign}{tenths + 50}"
+    expect warnings_for("{stage}e-1").is_empty()
+    expect warnings_for("{stage}.0001e-1") == [breakdown_of("Q1", "5.00001 V")]
+  }
+}
+
+test "a diode or a collector junction may be reverse-biased by far more" {
+  expect warnings_for("V1 a 0 999\nD1 0 a\nQ1 a 0 0 npn\nQ2 0 a a pnp").is_empty()
+}
+
+test "emitter warnings come between those of junctions and of instability, and hide none" {
+  held_off = "\nV2 a 0 2k\nQ4 0 0 a npn\nQ3 0 a 0 pnp\nD1 0 a"
+  too_far = "is reverse-biased by 2.00000 kV: breakdown isn't modeled"
+  expect warnings_for(flip_flop("10k") + held_off) == [
+    "a junction of Q4 {too_far}",
+    "a junction of Q3 {too_far}",
+    "a junction of D1 {too_far}",
+    breakdown_of("Q4", "2.00000 kV"),
+    breakdown_of("Q3", "2.00000 kV"),
+    instability,
+  ]
+}
+
 // Each collector feeds the other base through `feedback`. The loop's gain is about 100k / feedback.
 fn flip_flop(feedback: Str) -> Text {
   """
