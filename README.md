@@ -111,8 +111,21 @@ reaches, each part that's over its rating at a corner, and any new warning of a 
 instability.
 
 But **a value can peak between corners,** where it isn't looked for. A transistor's power does: it's
-greatest with about half the supply across it, so above it's higher nominally than at any corner. A
-part can be over its rating in between, and not be reported.
+greatest with about half the supply across it, so above it's higher nominally than at any corner. So
+there's one estimate, for each rated transistor that's over its rating neither nominally nor at a
+corner. Of the nominal circuit and the corners, take the one with its largest Vce and the one with its
+largest Ic, ignoring signs. If the greatest Vce × Ic on the straight line between those two points is
+over the rating, the report ends with a line such as:
+
+    Between corners: Q1 may dissipate 36.0000 mW, over its rating of 30.0000 mW
+
+That's no overload, so it changes neither the tables nor the exit code. The estimate has limits:
+- It can be too low, so **no such line doesn't mean safe.** It leaves out the power into the base, and
+  the transistor may pass above the line, as it can when its supply or its load varies too, or peak
+  beyond both ends.
+- It can be too high, since no mix of values need put the transistor on the line. A latch jumps from
+  one end to the other.
+- Other parts get none, though a resistor's power can peak between corners too.
 
 ## The netlist
 
@@ -191,7 +204,7 @@ do they rule out a crash, an endless search, or giving up on a circuit that has 
   saturated unless its collector's junction injects a forward current.
 - Every part that's at least a millionth over its rating, nominally or at a corner, is found, for
   ratings from 1e-30 to 1e30 W. No part that's within its rating is. A run that prints its report
-  ends as overloaded if one was found, and as solved otherwise.
+  ends as overloaded if one was found, and as solved otherwise, whatever is estimated between corners.
 - An overload that's found at a corner gives the part's power at that corner.
 - Each lowest and highest is what the nominal circuit or some corner gives when it's solved by
   itself, and none of them gives a value beyond it.
@@ -207,8 +220,9 @@ do they rule out a crash, an endless search, or giving up on a circuit that has 
 - That a voltage is right to its printed digits. A node that's held only by leakage can balance a
   volt from its answer, so the solver also waits until the voltages have stopped moving.
 - That the corners are every mix of low and high, with the right values and nothing else changed.
-- The regions and warnings at corners, and which corner is named. The tests draw circuits, edit the
-  netlist for each corner, and compare the report with those of the edited netlists.
+- The regions and warnings at corners, which corner is named, and the estimates between corners. The
+  tests draw circuits, edit the netlist for each corner, and compare the report with those of the
+  edited netlists.
 - The wording of the report and of refusals, the warnings, and the exit codes' numbers.
 - That the solver finds an answer when there is one. It can miss, so **exit code 3 doesn't mean that
   the circuit has no steady state.** The tests draw power amplifiers, a fifth of which need the ramp,

@@ -8,7 +8,7 @@ pub data Overload { name: Text, power: F64, rating: F64 }
 // pushed over it by rounding.
 const rounding_allowance = 1e-9
 
-fn is_over(power: F64, rating: F64) -> Bool {
+pub fn is_over(power: F64, rating: F64) -> Bool {
   // Nothing within its rating is blamed, and nothing that's a millionth over it is let off.
   claim if 0.0 < rating and power <= rating { not result }
   claim if 1e-30 <= rating <= 1e30 and power >= rating * 1.000001 { result }

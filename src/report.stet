@@ -8,6 +8,7 @@ import ./corners { Corner }
 import ./devices { Reading }
 import ./extremes { Extremes }
 import ./findings { Findings }
+import ./load_lines { Estimate }
 import ./quantity
 import ./ratings { Overload }
 import ./regions
@@ -102,7 +103,7 @@ fn corner_sections(circuit: Circuit, surveyed: Survey) -> List<Text> {
     node_extremes_table(circuit, surveyed.extremes),
     part_extremes_table(circuit, surveyed.extremes),
     transistor_extremes_table(circuit, surveyed.extremes),
-    finding_lines(circuit, surveyed.findings),
+    finding_lines(circuit, surveyed.findings) + surveyed.estimates.map(estimate_line).join(""),
   ]
 }
 
@@ -181,6 +182,12 @@ fn finding_lines(circuit: Circuit, findings: Findings) -> Text {
 
 fn finding_line(circuit: Circuit, corner: Corner, message: Str) -> Text {
   printf.replace_control_chars("At {corners.name(circuit, corner)}: {message}") + "\n"
+}
+
+fn estimate_line(estimate: Estimate) -> Text {
+  Estimate { name, power, rating } = estimate
+  message = "{name} may dissipate {watts(power)}, over its rating of {watts(rating)}"
+  printf.replace_control_chars("Between corners: {message}") + "\n"
 }
 
 // The first column holds names. A table without rows is left out.

@@ -5,10 +5,11 @@ import ./circuit { Circuit }
 import ./corners { Corner }
 import ./extremes { Extremes, Value, covers, span_of, value_at }
 import ./findings { Finding, Findings }
+import ./load_lines { Estimate, LoadLines }
 import ./ratings { Overload }
 import ./solver { NoBalance }
 
-pub data Survey { extremes: Extremes, findings: Findings }
+pub data Survey { extremes: Extremes, findings: Findings, estimates: List<Estimate> }
 
 pub data UnsolvedCorner { corner: Corner, failure: NoBalance }
 
@@ -82,6 +83,7 @@ pub fn of(circuit: Circuit, nominal: OperatingPoint) -> Survey? {
   if circuit.variations.is_empty() { return none }
 
   var extremes = Extremes.of(nominal), findings = Findings(circuit.parts.size)
+  var lines = LoadLines.of(nominal)
   for corner in 0..corners.count(circuit) {
     invariant every earlier in 0..corner {
       solver.solve(corners.circuit_at(circuit, earlier)) returns solution
@@ -100,10 +102,12 @@ pub fn of(circuit: Circuit, nominal: OperatingPoint) -> Survey? {
     point = solve_corner(corner, varied)
     extremes.take_in(point)
     findings.take_in(corner, varied, point)
+    lines.take_in(point)
   }
 
   findings.drop_nominal(circuit, nominal)
-  Survey { extremes, findings }
+  estimates = lines.over_ratings(nominal, findings.overloads)
+  Survey { extremes, findings, estimates }
 }
 
 // It would be quicker to start from another corner's answer. But a circuit with several steady

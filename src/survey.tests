@@ -10,7 +10,8 @@ import ./textbook
 // its high if it varies.
 data Line { name: Text, listed: Text, nominal: Text, ends: List<Text> = [] }
 
-type Drawing { rng: random.Rng, lines: List<Line> = [] }
+// Ratings are drawn from between `watts`.
+type Drawing { rng: random.Rng, lines: List<Line> = [], watts: (F64, F64) = (1e-4, 0.1) }
 
 fn Drawing.between(edit self, low: F64, high: F64) -> F64 { low * (high / low).pow(@rng.float()) }
 
@@ -25,7 +26,7 @@ fn Drawing.start(edit self, letter: Str, pins: [Int]) -> (Text, Text) {
   (name, "{name} {pins.map(pin => "{pin}").join(" ")}")
 }
 
-fn Drawing.rating(edit self) -> Text { "pmax={@between(1e-4, 0.1)}" }
+fn Drawing.rating(edit self) -> Text { "pmax={@between(@watts.0, @watts.1)}" }
 
 fn Drawing.linear(edit self, letter: Str, pins: [Int], value: F64) {
   (name, start) = @start(letter, pins)
@@ -92,6 +93,27 @@ fn random_lines(seed: u64) -> List<Line> {
     listed: ".temp {low} {middle} {high}",
     nominal: ".temp {middle}",
     ends: [".temp {low}", ".temp {high}"],
+  })
+
+  drawing.lines
+}
+
+// One stage, whose transistor is rated near the most that its load lets it take.
+fn random_hot_stage(seed: u64) -> List<Line> {
+  var drawing = Drawing { rng: random.new(seed) }
+  (sign, polarity) = if drawing.rng.chance(0.5) { (1.0, "npn") } else { (-1.0, "pnp") }
+  (volts, load) = (drawing.between(5.0, 30.0), drawing.between(500.0, 2e3))
+  most = volts * volts / (4.0 * load)
+  drawing.watts = (0.85 * most, 1.05 * most)
+  drawing.transistor(polarity, [2, 3, 0])
+  drawing.linear("V", [1, 0], sign * volts)
+  drawing.linear("R", [1, 2], load)
+  drawing.linear("R", [1, 3], load * drawing.between(100.0, 600.0))
+  drawing.lines.push(Line {
+    name: "temperature",
+    listed: ".temp 0 27 70",
+    nominal: ".temp 27",
+    ends: [".temp 0", ".temp 70"],
   })
 
   drawing.lines
@@ -186,10 +208,44 @@ fn expected_findings(lines: [Line], nominal: Str, runs: [(Text, Text)]) -> List<
   expected
 }
 
+// Walks along each transistor's line in small steps. `netlists` begins with the nominal one.
+fn check_estimates(printed: [Text], netlists: [Text]) {
+  runs = netlists.map(text => solver.solve(netlist.parse(text)).point.readings)
+  var expected = List<(Text, F64, F64)>()
+  for at, reading in runs[0] {
+    rating = reading.part.rating else panic("every part is rated")
+    if reading.pins.size < 3 or runs.any(run => run[at].power() > rating) { continue }
+
+    points = runs.map(run => (run[at].voltage(0, 2), run[at].pins[0].current))
+    (from, to) = (first_largest(points, point => point.0), first_largest(points, point => point.1))
+    var peak = from.0 * from.1
+    for step in 1..=2000 {
+      t = F64(step) / 2e3
+      peak = max(peak, (from.0 + t * (to.0 - from.0)) * (from.1 + t * (to.1 - from.1)))
+    }
+
+    if peak > rating { expected.push((reading.part.name, peak, rating)) }
+  }
+
+  expect printed.size == expected.size
+  for i, (name, peak, rating) in expected {
+    words = printed[i].replace(",", "").words().map(word => "{word}")
+    expect printed[i].starts_with("Between corners: {name} may dissipate ")
+    expect textbook.amount(words, 5).is_near(peak, 1e-5 * peak)
+    expect textbook.amount(words, 11).is_near(rating, 1e-5 * rating)
+  }
+}
+
+fn first_largest(points: [(F64, F64)], value: fn((F64, F64)) -> F64) -> (F64, F64) {
+  largest = points.map(point => value(point).abs()).max() else panic("there's a nominal point")
+  points.first_where(point => value(point).abs() >= largest * (1.0 - 1e-12))
+    else panic("one of them is the largest")
+}
+
 // Returns the findings.
-fn check_corners(seed: u64) -> List<Text> {
-  lines = random_lines(seed)
-  nominal = report_of(lines.map(line => line.nominal).join("\n"))
+fn check_corners(lines: [Line]) -> List<Text> {
+  nominal_netlist = lines.map(line => line.nominal).join("\n")
+  nominal = report_of(nominal_netlist)
   runs = edited_netlists(lines).map(((name, text)) => (name, report_of(text)))
 
   whole = report_of(lines.map(line => line.listed).join("\n"))
@@ -208,19 +264,28 @@ fn check_corners(seed: u64) -> List<Text> {
   ])
 
   findings = printed.split_text("\n\n").list()[3..].join("\n").lines().map(line => "{line}")
-  expect findings == expected_findings(lines, nominal, runs)
+  expected = expected_findings(lines, nominal, runs)
+  expect findings.first_items(expected.size) == expected
+  netlists = [nominal_netlist] + edited_netlists(lines).map(corner => corner.1)
+  check_estimates(findings[expected.size..], netlists)
   findings
 }
 
 test "the corners' report agrees with running each corner's netlist by itself" (seed: u64) {
   set_time_limit(120s)
-  _ = check_corners(seed)
+  _ = check_corners(random_lines(seed))
+}
+
+test "a stage's estimate agrees with walking along its line, and many stages get one" {
+  set_time_limit(120s)
+  found = List.filled_by(200, seed => check_corners(random_hot_stage(u64(seed))))
+  expect found.count(lines => lines.any(line => line.starts_with("Between corners: "))) >= 20
 }
 
 // If hardly any did, a kind of finding could break unnoticed.
 test "the drawn circuits have every kind of finding" {
   set_time_limit(120s)
-  found = List.filled_by(40, seed => check_corners(u64(seed)).join("\n"))
+  found = List.filled_by(40, seed => check_corners(random_lines(u64(seed))).join("\n"))
   for words in [
     "saturation", "active", "cutoff", "dissipates", "carries", "reverse-biased", "emitter",
     "unstable",
