@@ -121,6 +121,8 @@ fn check_line_endings(text: Str) {
 // U+2800 is the blank Braille cell, which Unicode counts as a symbol. The ranges beside it are the
 // format controls that it doesn't count as ignorable.
 fn is_invisible(c: Char) -> Bool {
+  if c is '!'..='~' { return false }  // Nearly every character is, so this keeps reading quick.
+
   is_control_code = c is '\u{0}'..='\u{1f}' | '\u{7f}'..='\u{9f}'
   is_blank = c is '\u{2800}' | '\u{fff9}'..='\u{fffb}' | '\u{13430}'..='\u{1343f}'
   is_control_code or is_blank or c.is_space() or unicode.is_default_ignorable(c)
