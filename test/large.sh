@@ -102,3 +102,14 @@ awk 'BEGIN {
   }
 }' | "$PROGRAM" > out
 expect_line '^c1000 +3\.26508 V +7\.50819 V$'
+
+# 3,000 stages that peak at 36 mW between the corners of their bias, and 3,000 that are held off.
+awk 'BEGIN {
+  print "VCC vcc 0 12\nVB bias 0 10 tol=80%\nVEE vee 0 -5 tol=10%"
+  for (i = 0; i < 3000; i++) {
+    print "Rb" i, "bias b" i, "200k\nRc" i, "vcc c" i, "1k\nQ" i, "c" i, "b" i, "0 npn pmax=35m"
+    print "Qoff" i, "vcc vee 0 npn"
+  }
+}' | "$PROGRAM" > out
+[ "$(grep -cE '^Between corners: Q[0-9]+ may dissipate 36\.0000 mW, ' out)" = 3000 ]
+[ "$(grep -cE '^At VB low, VEE high: the emitter junction of Qoff[0-9]+ ' out)" = 3000 ]
