@@ -56,8 +56,8 @@ code doesn't change.
 
     Warning: only R2 is connected to node bsae: is a name misspelled?
 
-So does a transistor whose emitter junction is reverse-biased by over 5 V, since a real one breaks
-down near 6 V. A diode or a collector junction gets one only beyond 1 kV.
+A transistor's emitter junction gets a warning if it's reverse-biased by over 5 V, since a real one
+breaks down near 6 V. A diode or a collector junction gets one only beyond 1 kV.
 
     Warning: the emitter junction of Q1 is reverse-biased by 11.8812 V: breakdown isn't modeled
 
@@ -110,7 +110,7 @@ Lowest and highest go by signed value. The last lines give each other region tha
 reaches, each part that's over its rating at a corner, and any new warning of a junction or of
 instability.
 
-But **a value can peak between corners,** where it isn't looked for. A transistor's power does: it's
+But **a value can peak between corners,** where nothing is solved. A transistor's power does: it's
 greatest with about half the supply across it, so above it's higher nominally than at any corner. So
 there's one estimate, for each rated transistor that's over its rating neither nominally nor at a
 corner. Of the nominal circuit and the corners, take the one with its largest Vce and the one with its
