@@ -1,8 +1,5 @@
 # Notes
 
-## Open questions about the spec
-- Should the estimate between corners ignore signs along its line too? For now signs are ignored only in choosing its two points. That matters only where Vce or Ic has opposite signs at the two.
-
 ## Rules that must always hold
 1. I'm never shown voltages unless the currents balance at every node, in the circuit as I listed it and at every corner.
 2. A node with no conducting path to ground is refused by name, and no other node is blamed.
@@ -45,5 +42,5 @@
 - Lowest and highest go by signed value, and take in the nominal circuit.
 - The findings at corners are regions other than the nominal one, then overloads, then junction warnings, then emitter warnings, each in netlist order, and then instability. Each names the first corner that has it, but an overload names the first with the highest power as printed, of those at which the part is over its rating.
 - A warning that the nominal report gives, of a part's junctions, of its emitter or of instability, isn't repeated for a corner, and hides no warning of another kind. An overload is repeated, and one anywhere gives exit code 4.
-- The estimates between corners come after all of those findings, in netlist order. A circuit in which nothing varies has none. In choosing the largest Vce or Ic, a tie goes to the first, nominal before corners, and values within a trillionth of each other are a tie.
+- The estimates between corners come after all of those findings, in netlist order. A circuit in which nothing varies has none. Signs are ignored only in choosing an estimate's two points, and are kept along its line. In choosing the largest Vce or Ic, a tie goes to the first, nominal before corners, and values within a trillionth of each other are a tie.
 - If the nominal circuit solves but a corner doesn't, there's no report, the first such corner is named, and the exit code is 3.
