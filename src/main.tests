@@ -1,14 +1,15 @@
-// These tests run the real main on a simulated machine.
+// Runs the real main on a simulated machine. The tests here are of its input and output, and those
+// in command/ have a file for each other subject.
 
 import server/scenarios { CommandResult, run_command, start_command }
 
-const divider = "V1 in 0 12\nR1 in out 2k\nR2 out 0 1k\n"
+pub const divider = "V1 in 0 12\nR1 in out 2k\nR2 out 0 1k\n"
 
-fn with_tool(scene: fn()) {
+pub fn with_tool(scene: fn()) {
   scenarios.run(main, autostart: false, files: [("divider.cir", divider)], scene)
 }
 
-fn refusal(message: Str) -> CommandResult {
+pub fn refusal(message: Str) -> CommandResult {
   CommandResult { exit_code: 1, stderr: "bias: {message}\n" }
 }
 
@@ -33,35 +34,19 @@ test "a divider is reported, from a file or from standard input" with scenarios 
   })
 }
 
-test "bad wiring is refused by name, and no voltage is printed" with scenarios {
-  with_tool(() => {
-    expect run_command("", input: divider + "I1 out Lost 1m")
-      == refusal("no conducting path to ground from node Lost")
-    expect run_command("", input: divider + "Va out in 1\nVb 0 out 1")
-      == refusal("a loop of voltage sources: V1, Va, Vb")
-    expect run_command("", input: "V1 a b 1\nV2 a b 1") == refusal(
-      "no conducting path to ground from nodes a, b\nbias: a loop of voltage sources: V1, V2"
-    )
-  })
-}
-
-test "a netlist that can't be read is refused" with scenarios {
-  with_tool(() => {
-    expect run_command("") == refusal("the netlist has no parts")
-    expect run_command("", input: [0xff]) == refusal("the netlist isn't UTF-8 text")
-    expect run_command("", input: divider + "R3 out")
-      == refusal("line 4: expected Rname NODE NODE OHMS")
-    expect run_command("x")
-      == CommandResult { exit_code: 2, stderr: "bias: \"x\": no such file or folder\n" }
-  })
-}
-
 test "no voltage is printed without a balance" with scenarios {
   with_tool(() => {
     expect run_command("", input: "I1 0 a 1e200\nR1 a 0 1e200") == CommandResult {
       exit_code: 3,
       stderr: "bias: no steady state was found: ramping the supplies stopped at 0.0%\n",
     }
+  })
+}
+
+test "a file that's missing is named" with scenarios {
+  with_tool(() => {
+    expect run_command("x")
+      == CommandResult { exit_code: 2, stderr: "bias: \"x\": no such file or folder\n" }
   })
 }
 
@@ -368,15 +353,6 @@ test "at low currents, the edge of saturation moves with both gains" with scenar
   })
 }
 
-test "a current that could be in amps or attoamps is refused" with scenarios {
-  advice = "is ambiguous: write 1A for an amp, or 1e-18 for an attoamp"
-  with_tool(() => {
-    expect run_command("", input: "V1 p 0 5\nR1 p a 1k\nD1 a 0 is=100a\n")
-      == refusal("line 3: 100a {advice}")
-    expect run_command("", input: "I1 0 a 2a\nR1 a 0 1\n") == refusal("line 1: 2a {advice}")
-  })
-}
-
 test "a capital A, or any a after a multiplier, is still amps" with scenarios {
   input = """
     I1 0 a 2A
@@ -489,30 +465,6 @@ test "the lowest and highest over every corner follow the nominal report" with s
     """
   with_tool(() => {
     expect run_command("", input: input) == CommandResult { stdout }
-  })
-}
-
-test "a tolerance without its percent sign is refused" with scenarios {
-  with_tool(() => {
-    expect run_command("", input: "V1 a 0 5\nR1 a 0 1k tol=5\n")
-      == refusal("line 2: tol has to be a percentage above 0% and below 100%, and 5 isn't")
-  })
-}
-
-fn sixteen_varying_parts() -> Text {
-  var text = "V1 n0 0 10 tol=1%\n"
-  for i in 1..15 { text.add("R{i} n{i - 1} n{i} 1k tol=1%\n") }
-  text + "R15 n14 0 1k tol=1%\n"
-}
-
-test "over 16 things that vary are too many, whatever else is wrong" with scenarios {
-  input = sixteen_varying_parts() + each(".temp 0 27 70\n", "Q1 n0 n1 0 npn bfmin=50\n")
-  too_many = "too many things vary: 17, and the limit is 16"
-  with_tool(() => {
-    expect run_command("", input: input) == refusal(too_many)
-    expect run_command("", input: input + "V2 a 0 100\nD1 a 0") == refusal(too_many)
-    expect run_command("", input: input + "I1 0 lost 1m")
-      == refusal("no conducting path to ground from node lost\nbias: {too_many}")
   })
 }
 
@@ -880,34 +832,6 @@ test "capacitors and inductors have rows at the corners" with scenarios {
     """
   with_tool(() => {
     expect run_command("", input: input) == CommandResult { exit_code: 4, stdout }
-  })
-}
-
-test "a bad capacitor or inductor is refused by its line's number" with scenarios {
-  filter = "V1 in 0 5\nL1 in a 1mH\nC1 a 0 10u\nR1 a 0 1k\n"
-  with_tool(() => {
-    expect run_command("", input: filter + "C2 a 0\n")
-      == refusal("line 5: expected Cname NODE NODE FARADS")
-    expect run_command("", input: "V1 in 0 5\nR1 in a 1k\nC1 a 0 10u\nL1 a 0 0\n")
-      == refusal("line 4: an inductance has to be above zero, and 0 isn't")
-    expect run_command("", input: filter + "C2 a 0 10uH\n")
-      == refusal("line 5: 10uH isn't a number such as 4.7kF or 1e-3")
-    expect run_command("", input: filter + "C2 a 0 10u tol=20%\n")
-      == refusal("line 5: tol isn't one of this part's constants (pmax)")
-  })
-}
-
-test "a loop with an inductor in it is refused by name" with scenarios {
-  (added, names) = each(
-    ("L1 in 0 1m", "V1, L1"),
-    ("L1 in out 1m\nL2 out 0 1m\nL3 out spur 1m", "V1, L1, L2"),
-    ("L1 in out 1m\nL2 in out 2m", "L1, L2"),
-    ("L1 out out 1m", "L1"),
-    ("V2 x 0 0\nL1 x 0 1m", "V2, L1"),
-  )
-  with_tool(() => {
-    expect run_command("", input: divider + added)
-      == refusal("a loop of voltage sources or inductors: {names}")
   })
 }
 
