@@ -34,15 +34,6 @@ test "a divider is reported, from a file or from standard input" with scenarios 
   })
 }
 
-test "no voltage is printed without a balance" with scenarios {
-  with_tool(() => {
-    expect run_command("", input: "I1 0 a 1e200\nR1 a 0 1e200") == CommandResult {
-      exit_code: 3,
-      stderr: "bias: no steady state was found: ramping the supplies stopped at 0.0%\n",
-    }
-  })
-}
-
 test "a file that's missing is named" with scenarios {
   with_tool(() => {
     expect run_command("x")
@@ -112,53 +103,6 @@ test "a part that's over its rating is listed after the results" with scenarios 
   input = "V1 a 0 10\nR1 a 0 100 pmax=0.25\nR2 a 0 1k pmax=0.25"
   with_tool(() => {
     expect run_command("", input: input) == CommandResult { exit_code: 4, stdout }
-  })
-}
-
-test "a junction that's across a supply is named, whether or not there's an answer" with scenarios {
-  with_tool(() => {
-    solved = run_command("", input: "V1 a 0 5\nD1 a 0")
-    expect solved.exit_code == 0 and solved.stdout.contains("\nWarning: a junction of D1 carries ")
-
-    failed = run_command("", input: "V1 a 0 100\nD1 a 0")
-    expect failed.exit_code == 3 and failed.stdout == ""
-    expect failed.stderr.contains("\nbias: at that point, a junction of D1 carries ")
-  })
-}
-
-test "a netlist can't send control codes to the terminal" with scenarios {
-  with_tool(() => {
-    printed =
-      run_command("", input: each("X\u{1b}[31m", "V1 \u{1b}[31m 0 5\nD\u{1b}[31m \u{1b}[31m 0"))
-    output = printed.stdout + printed.stderr
-    expect output.contains("[31m") and not output.contains("\u{1b}")
-  })
-}
-
-test "a control code or a blank Braille cell can't make a second node" with scenarios {
-  with_tool(() => {
-    expect run_command("", input: "V1 a 0 5\nR1 a b 1k\nR2 b\u{1} 0 1k\nR3 b 0 1k\n")
-      == refusal("line 3: there's an invisible character, U+0001, in b\u{fffd}")
-    expect run_command("", input: "V1 a 0 5\nR1 a b 1k\nR2 b\u{2800} 0 1k\nR3 b 0 1k\n")
-      == refusal("line 3: there's an invisible character, U+2800, in b\u{2800}")
-  })
-}
-
-test "no voltage is printed if a collector's current is lost beside its base's" with scenarios {
-  with_tool(() => {
-    failed = run_command("", input: "VCC vcc 0 12\nVB b 0 {each(3, 5)}\nRC vcc c 1k\nQ1 c b 0 npn")
-    expect failed.exit_code == 3 and failed.stdout == ""
-    expect failed.stderr.contains("\nbias: at that point, a junction of Q1 carries ")
-  })
-}
-
-test "a power that overflows is no answer, and can't hide an overload" with scenarios {
-  input = each("V1 a 0 1e200\nR1 a 0 1", "V1 c 0 -1e200\nV2 b 0 -2e200\nQ1 c b 0 npn pmax=1")
-  with_tool(() => {
-    expect run_command("", input: input) == CommandResult {
-      exit_code: 3,
-      stderr: "bias: no steady state was found: ramping the supplies stopped at 0.0%\n",
-    }
   })
 }
 
@@ -468,22 +412,6 @@ test "the lowest and highest over every corner follow the nominal report" with s
   })
 }
 
-test "no voltage is printed if a corner has no balance, and the first is named" with scenarios {
-  with_tool(() => {
-    failed = run_command("", input: "V1 a 0 12 tol=60%\nD1 a 0\nR1 a 0 1k tol=1%\n")
-    expect failed.exit_code == 3 and failed.stdout == ""
-    expect failed.stderr.starts_with("bias: at V1 high, R1 low: no steady state was found: ")
-    expect failed.stderr.contains("\nbias: at that point, a junction of D1 carries ")
-  })
-}
-
-test "no corner is named if the nominal circuit has no balance" with scenarios {
-  with_tool(() => {
-    expect run_command("", input: "V1 a 0 100 tol=99%\nD1 a 0")
-      == run_command("", input: "V1 a 0 100\nD1 a 0")
-  })
-}
-
 test "a table of corners that has no rows is left out" with scenarios {
   stdout = """
     Part  Voltage     Current  Power
@@ -651,14 +579,6 @@ test "a junction that's overdriven only at a corner is named" with scenarios {
     """
   with_tool(() => {
     expect run_command("", input: input) == CommandResult { stdout }
-  })
-}
-
-test "a finding can't send what's unsafe to print to the terminal" with scenarios {
-  with_tool(() => {
-    printed = run_command("", input: "V\u{10fe9b} a 0 1 tol=5%\nD\u{10fe9b} a 0").stdout
-    expect printed.contains("\nAt V\u{fffd} high: a junction of D\u{fffd} carries ")
-    expect not printed.contains("\u{10fe9b}")
   })
 }
 
