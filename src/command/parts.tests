@@ -110,6 +110,43 @@ test "at low currents, the edge of saturation moves with both gains" with scenar
   })
 }
 
+test "a transistor that's in backwards is reverse-active, in a file with CR LF" with scenarios {
+  input = """
+    * Q1 is in backwards, and R9 is exactly at its rating
+    V1 p 0 DC 5V
+    RB p b 100kohm
+    RE p e 10k ; meant for the collector
+    Q1 gnd b e small br=3
+    R9 p 0 100 pmax=250mW
+    .model SMALL npn (bf=200 br=2 vaf=80)
+    .op
+    .end
+    * done
+    """
+  stdout = """
+    Node     Voltage
+    p      5.00000 V
+    b     602.727 mV
+    e      3.69076 V
+
+    Part    Voltage      Current        Power
+    V1    5.00000 V  -50.1749 mA  -250.874 mW
+    RB    4.39727 V   43.9727 uA   193.360 uW
+    RE    1.30924 V   130.924 uA   171.412 uW
+    R9    5.00000 V   50.0000 mA   250.000 mW
+
+    Transistor          Region         Vbe         Vce          Ib           Ic          Ie       Power
+    Q1          reverse-active  -3.08803 V  -3.69076 V  43.9727 uA  -174.897 uA  130.924 uA  509.713 uW
+
+    Solved directly.
+
+    """
+  with_tool(() => {
+    scenarios.write_file("stage.cir", "{input}\n".replace("\n", "\r\n"))
+    expect run_command("stage.cir") == CommandResult { stdout }
+  })
+}
+
 test "one temperature changes the junctions, and makes no corners" with scenarios {
   input = """
     .temp 85

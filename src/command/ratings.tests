@@ -159,3 +159,50 @@ test "an estimate follows the findings, for a transistor that has no overload" w
     expect run_command("", input: input) == CommandResult { exit_code: 4, stdout }
   })
 }
+
+test "an estimate keeps the signs of Vce and Ic along its line" with scenarios {
+  input = """
+    * Vce and Ic change sign between the corners, so there is no estimate
+    V1 a 0 10 tol=90%
+    V2 c a -6
+    IB 0 b 100u
+    Q1 c b 0 npn bf=10 br=39 pmax=21m
+    """
+  stdout = """
+    Node     Voltage
+    a      10.0000 V
+    c      4.00000 V
+    b     655.118 mV
+
+    Part      Voltage      Current        Power
+    V1      10.0000 V  -1.00000 mA  -10.0000 mW
+    V2     -6.00000 V  -1.00000 mA   6.00000 mW
+    IB    -655.118 mV   100.000 uA  -65.5118 uW
+
+    Transistor  Region         Vbe        Vce          Ib          Ic           Ie       Power
+    Q1          active  655.118 mV  4.00000 V  100.000 uA  1.00000 mA  -1.10000 mA  4.06551 mW
+
+    Solved directly.
+
+    Over the nominal circuit and 2 corners:
+
+    Node      Lowest     Highest
+    a      1.00000 V   19.0000 V
+    c     -5.00000 V   13.0000 V
+    b     -4.30968 V  655.118 mV
+
+    Part  Lowest current  Highest current  Highest power
+    V1       -1.00000 mA       4.00000 mA     4.00000 mW
+    V2       -1.00000 mA       4.00000 mA     6.00000 mW
+    IB        100.000 uA       100.000 uA     430.968 uW
+
+    Transistor  Lowest Vce  Highest Vce    Lowest Ic  Highest Ic  Highest power
+    Q1          -5.00000 V    13.0000 V  -4.00000 mA  1.00000 mA     19.5690 mW
+
+    At V1 low: Q1's region is reverse-active
+
+    """
+  with_tool(() => {
+    expect run_command("", input: input) == CommandResult { stdout }
+  })
+}

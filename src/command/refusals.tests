@@ -54,6 +54,22 @@ test "bad wiring is refused by name, and no voltage is printed" with scenarios {
   })
 }
 
+test "neither a capacitor nor a current source is a path to ground" with scenarios {
+  input = """
+    * The output has no load, and a current source is no path either
+    V1 in 0 5
+    R1 in a 1k
+    R2 a 0 1k
+    C1 a out 10u
+    I1 a far 1m
+    R3 far end 1k
+    """
+  with_tool(() => {
+    expect run_command("", input: input)
+      == refusal("no conducting path to ground from nodes out, far, end")
+  })
+}
+
 test "a loop with an inductor in it is refused by name" with scenarios {
   (added, names) = each(
     ("L1 in 0 1m", "V1, L1"),
@@ -65,6 +81,23 @@ test "a loop with an inductor in it is refused by name" with scenarios {
   with_tool(() => {
     expect run_command("", input: divider + added)
       == refusal("a loop of voltage sources or inductors: {names}")
+  })
+}
+
+test "the parts that only lead to a loop aren't named" with scenarios {
+  input = """
+    * L3 and V2 only lead to the loop
+    V1 in 0 12
+    L1 in a 1mH
+    R1 a 0 1k
+    L3 a spur 1m
+    V2 top spur 5
+    R2 top 0 1k
+    L2 a gnd 10uH
+    """
+  with_tool(() => {
+    expect run_command("", input: input)
+      == refusal("a loop of voltage sources or inductors: V1, L1, L2")
   })
 }
 

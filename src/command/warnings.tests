@@ -276,3 +276,142 @@ test "a run that prints no voltages doesn't warn of an emitter junction" with sc
     expect run_command("", input: overdriven + "Q1 a 0 a npn") == run_command("", input: overdriven)
   })
 }
+
+test "the kinds of warning come in one order" with scenarios {
+  input = """
+    * One of each warning
+    V1 top 0 5
+    R1 top c1 1k
+    R2 top c2 1k
+    R3 c1 b2 10k
+    R4 c2 b1 10k
+    Q1 c1 b1 0 npn
+    Q2 c2 b2 0 npn
+    V2 off 0 9
+    Q3 off 0 off npn
+    V3 hv 0 1.3k
+    D1 0 hv
+    R5 top tpo 1k
+    """
+  stdout = """
+    Node     Voltage
+    top    5.00000 V
+    c1     1.07847 V
+    c2     1.07847 V
+    b2    690.205 mV
+    b1    690.205 mV
+    off    9.00000 V
+    hv    1.30000 kV
+    tpo    5.00000 V
+
+    Part      Voltage      Current        Power
+    V1      5.00000 V  -7.84305 mA  -39.2153 mW
+    R1      3.92153 V   3.92153 mA   15.3784 mW
+    R2      3.92153 V   3.92153 mA   15.3784 mW
+    R3     388.270 mV   38.8270 uA   15.0753 uW
+    R4     388.270 mV   38.8270 uA   15.0753 uW
+    V2      9.00000 V  -18.0101 pA  -162.091 pW
+    V3     1.30000 kV  -1.30001 nA  -1.69001 uW
+    D1    -1.30000 kV  -1.30001 nA   1.69001 uW
+    R5            0 V          0 A          0 W
+
+    Transistor  Region         Vbe        Vce           Ib          Ic           Ie       Power
+    Q1          active  690.205 mV  1.07847 V   38.8270 uA  3.88270 mA  -3.92153 mA  4.21419 mW
+    Q2          active  690.205 mV  1.07847 V   38.8270 uA  3.88270 mA  -3.92153 mA  4.21419 mW
+    Q3          cutoff  -9.00000 V        0 V  -18.0101 pA  9.01000 pA   9.00010 pA  162.091 pW
+
+    Warning: only R5 is connected to node tpo: is a name misspelled?
+    Warning: a junction of D1 is reverse-biased by 1.30000 kV: breakdown isn't modeled
+    Warning: the emitter junction of Q3 is reverse-biased by 9.00000 V: breakdown isn't modeled
+    Warning: this balance is unstable: positive feedback would tip the circuit into another state
+
+    Solved directly.
+
+    """
+  with_tool(() => {
+    expect run_command("", input: input) == CommandResult { stdout }
+  })
+}
+
+test "at the corners, warnings keep that order, and follow the overloads" with scenarios {
+  input = """
+    * Each warning comes only at a corner
+    V1 top 0 5
+    R1 top c1 1k
+    R2 top c2 1k
+    R3 c1 b2 98k
+    R4 c2 b1 98k
+    Q1 c1 b1 0 npn
+    Q2 c2 b2 0 npn
+    V2 off 0 4.9 tol=5%
+    R5 off 0 1k pmax=25m
+    Q3 off 0 off npn
+    V3 hv 0 990 tol=5%
+    D1 0 hv
+    .temp -100 150 200
+    """
+  stdout = """
+    Node     Voltage
+    top    5.00000 V
+    c1     2.69603 V
+    c2     2.69603 V
+    b2    461.211 mV
+    b1    461.211 mV
+    off    4.90000 V
+    hv     990.000 V
+
+    Part     Voltage      Current        Power
+    V1     5.00000 V  -4.60795 mA  -23.0397 mW
+    R1     2.30397 V   2.30397 mA   5.30830 mW
+    R2     2.30397 V   2.30397 mA   5.30830 mW
+    R3     2.23481 V   22.8042 uA   50.9632 uW
+    R4     2.23481 V   22.8042 uA   50.9632 uW
+    V2     4.90000 V  -4.90001 mA  -24.0100 mW
+    R5     4.90000 V   4.90000 mA   24.0100 mW
+    V3     990.000 V  -8.31937 nA  -8.23617 uW
+    D1    -990.000 V  -8.31937 nA   8.23617 uW
+
+    Transistor  Region         Vbe        Vce           Ib          Ic           Ie       Power
+    Q1          active  461.211 mV  2.69603 V   22.8042 uA  2.28117 mA  -2.30397 mA  6.16061 mW
+    Q2          active  461.211 mV  2.69603 V   22.8042 uA  2.28117 mA  -2.30397 mA  6.16061 mW
+    Q3          cutoff  -4.90000 V        0 V  -7.41246 nA  7.33427 nA   78.1937 pA  36.3211 nW
+
+    Solved directly.
+
+    Over the nominal circuit and 8 corners:
+
+    Node      Lowest     Highest
+    top    5.00000 V   5.00000 V
+    c1     2.63822 V   2.91050 V
+    c2     2.63822 V   2.91050 V
+    b2    371.898 mV  883.061 mV
+    b1    371.898 mV  883.061 mV
+    off    4.65500 V   5.14500 V
+    hv     940.500 V  1.03950 kV
+
+    Part  Lowest current  Highest current  Highest power
+    V1       -4.72355 mA      -4.17900 mA    -20.8950 mW
+    R1        2.08950 mA       2.36178 mA     5.57799 mW
+    R2        2.08950 mA       2.36178 mA     5.57799 mW
+    R3        20.6881 uA       23.1258 uA     52.4105 uW
+    R4        20.6881 uA       23.1258 uA     52.4105 uW
+    V2       -5.14526 mA      -4.65500 mA    -21.6690 mW
+    R5        4.65500 mA       5.14500 mA     26.4710 mW
+    V3       -256.679 nA      -940.500 pA    -884.540 nW
+    D1       -256.679 nA      -940.500 pA     266.818 uW
+
+    Transistor  Lowest Vce  Highest Vce   Lowest Ic  Highest Ic  Highest power
+    Q1           2.63822 V    2.91050 V  2.06881 mA  2.33865 mA     6.17848 mW
+    Q2           2.63822 V    2.91050 V  2.06881 mA  2.33865 mA     6.17848 mW
+    Q3                 0 V          0 V  4.65500 pA  255.644 nA     1.32847 uW
+
+    At V2 high, V3 low, temperature low: R5 dissipates 26.4710 mW, over its rating of 25.0000 mW
+    At V2 low, V3 high, temperature low: a junction of D1 is reverse-biased by 1.03950 kV: breakdown isn't modeled
+    At V2 high, V3 low, temperature low: the emitter junction of Q3 is reverse-biased by 5.14500 V: breakdown isn't modeled
+    At V2 low, V3 low, temperature low: this balance is unstable: positive feedback would tip the circuit into another state
+
+    """
+  with_tool(() => {
+    expect run_command("", input: input) == CommandResult { exit_code: 4, stdout }
+  })
+}
