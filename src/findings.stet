@@ -4,30 +4,26 @@ import ./balance { OperatingPoint }
 import ./circuit { Circuit }
 import ./corners { Corner }
 import ./devices { Reading }
-import ./newton
 import ./quantity
 import ./ratings { Overload }
 import ./regions { Region }
-import ./warnings
+import ./warnings { Hazard }
 
 pub data Finding<T> { corner: Corner, what: T }
 
-// Each list has an item for each part. The corners have to be taken in in order, since each finding
-// is from the first that has it.
+// Each list has an item for each part, and the warnings are in the order that they're printed. The
+// corners have to be taken in in order, since each finding is from the first that has it.
 pub data Findings {
   regions: List<List<Finding<Region>>>,
   overloads: List<Finding<Overload>?>,
-  junction_warnings: List<Finding<Text>?>,
-  emitter_warnings: List<Finding<Text>?>,
-  unstable_at: Corner? = none,
+  warnings: Map<Hazard, Finding<Text>?>,
 }
 
-pub fn Findings.new(part_count: Size) -> Findings {
+pub fn Findings.new(circuit: Circuit) -> Findings {
   Findings {
-    regions: List.filled(part_count, []),
-    overloads: List.filled(part_count, none),
-    junction_warnings: List.filled(part_count, none),
-    emitter_warnings: List.filled(part_count, none),
+    regions: List.filled(circuit.parts.size, []),
+    overloads: List.filled(circuit.parts.size, none),
+    warnings: Map.of(warnings.hazards(circuit), hazard => (hazard, none)),
   }
 }
 
@@ -65,17 +61,13 @@ pub fn Findings.take_in(edit self, corner: Corner, varied: Circuit, point: Opera
     if ratings.overload(reading) is some(overload) and is_worse(overload, @overloads[at]) {
       @overloads[at] = Finding { corner, what: overload }
     }
-
-    if @junction_warnings[at] is none and warnings.strain(reading) is some(warning) {
-      @junction_warnings[at] = Finding { corner, what: warning }
-    }
-
-    if @emitter_warnings[at] is none and warnings.emitter_breakdown(reading) is some(warning) {
-      @emitter_warnings[at] = Finding { corner, what: warning }
-    }
   }
 
-  if @unstable_at is none and newton.is_unstable(varied, point) { @unstable_at = corner }
+  for hazard, edit first in @warnings {
+    if first is none and hazard.warning(varied, point) is some(warning) {
+      first = Finding { corner, what: warning }
+    }
+  }
 }
 
 // Powers that print alike are a tie. Otherwise rounding noise would choose among the corners that
@@ -90,9 +82,7 @@ fn is_worse(overload: Overload, worst: Finding<Overload>?) -> Bool {
 pub fn Findings.drop_nominal(edit self, circuit: Circuit, nominal: OperatingPoint) {
   for at, reading in nominal.readings {
     @regions[at].retain(found => found.what != regions.region_of(reading))
-    if warnings.strain(reading) is not none { @junction_warnings[at] = none }
-    if warnings.emitter_breakdown(reading) is not none { @emitter_warnings[at] = none }
   }
 
-  if newton.is_unstable(circuit, nominal) { @unstable_at = none }
+  @warnings.retain((hazard, _) => hazard.warning(circuit, nominal) is none)
 }

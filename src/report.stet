@@ -169,12 +169,8 @@ fn finding_lines(circuit: Circuit, findings: Findings) -> Text {
     lines.add(finding_line(circuit, found.corner, message))
   }
 
-  for first in findings.junction_warnings + findings.emitter_warnings {
+  for _, first in findings.warnings {
     if first is some(found) { lines.add(finding_line(circuit, found.corner, found.what)) }
-  }
-
-  if findings.unstable_at is some(corner) {
-    lines.add(finding_line(circuit, corner, warnings.instability))
   }
 
   lines
@@ -223,7 +219,7 @@ pub fn no_balance(failure: NoBalance) -> List<Text> {
   var messages: List<Text> = [
     "no steady state was found: ramping the supplies stopped at {percent}%",
   ]
-  for warning in warnings.beyond_the_models(failure.readings) {
+  for warning in failure.readings.filter_map(warnings.overstressed_junction) {
     messages.push("at that point, {warning}")
   }
 

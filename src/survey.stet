@@ -82,7 +82,7 @@ pub fn of(circuit: Circuit, nominal: OperatingPoint) -> Survey? {
 
   if circuit.variations.is_empty() { return none }
 
-  var extremes = Extremes.of(nominal), findings = Findings(circuit.parts.size)
+  var extremes = Extremes.of(nominal), findings = Findings(circuit)
   var lines = LoadLines.of(nominal)
   for corner in 0..corners.count(circuit) {
     invariant every earlier in 0..corner {

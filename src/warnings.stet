@@ -18,16 +18,34 @@ const max_emitter_reverse_volts = 5.0
 // Sources of 8.3 V and 3.3 V mustn't be pushed over that by rounding.
 const rounding_allowance = 1e-9
 
-pub const instability =
-  "this balance is unstable: positive feedback would tip the circuit into another state"
+// One thing that an answer may be warned of. A part is given by its position in `Circuit.parts`.
+pub type Hazard = overstressed_junction(part: Int) | emitter_breakdown(part: Int) | instability
 
+// All that this circuit could be warned of, in the order that's used both nominally and at corners.
+pub fn hazards(circuit: Circuit) -> List<Hazard> {
+  var semiconductors = List<Int>()
+  for at, part in circuit.parts {
+    if part.device is :diode(_) | :transistor(_) { semiconductors.push(at) }
+  }
+
+  semiconductors.map(at => Hazard.overstressed_junction(at))
+    + semiconductors.map(at => Hazard.emitter_breakdown(at))
+    + [Hazard.instability]
+}
+
+// Returns none if the answer is clear of this hazard.
+pub fn Hazard.warning(self, circuit: Circuit, point: OperatingPoint) -> Text? {
+  match self {
+    :overstressed_junction(at) => overstressed_junction(point.readings[at])
+    :emitter_breakdown(at) => emitter_breakdown(point.readings[at])
+    :instability => instability(circuit, point)
+  }
+}
+
+// The nominal report's warnings. A lone node isn't a Hazard, since no corner changes the wiring.
 pub fn about(circuit: Circuit, point: OperatingPoint) -> List<Text> {
-  var messages = lone_nodes.find(circuit).map(lone => maybe_misspelled(circuit, lone))
-  messages.append(beyond_the_models(point.readings))
-  messages.append(point.readings.filter_map(emitter_breakdown))
-  if newton.is_unstable(circuit, point) { messages.push(instability) }
-
-  messages
+  lone_nodes.find(circuit).map(lone => maybe_misspelled(circuit, lone))
+    + hazards(circuit).filter_map(hazard => hazard.warning(circuit, point))
 }
 
 fn maybe_misspelled(circuit: Circuit, lone: LoneNode) -> Text {
@@ -35,9 +53,7 @@ fn maybe_misspelled(circuit: Circuit, lone: LoneNode) -> Text {
   "only {part} is connected to node {node}: is a name misspelled?"
 }
 
-pub fn beyond_the_models(readings: [Reading]) -> List<Text> { readings.filter_map(strain) }
-
-pub fn strain(reading: Reading) -> Text? {
+pub fn overstressed_junction(reading: Reading) -> Text? {
   name = reading.part.name
   for which, junction in devices.junctions_of(reading.part) {
     if reading.injection(which) > max_believable_amps {
@@ -55,7 +71,7 @@ pub fn strain(reading: Reading) -> Text? {
   none
 }
 
-pub fn emitter_breakdown(reading: Reading) -> Text? {
+fn emitter_breakdown(reading: Reading) -> Text? {
   if reading.part.device is not :transistor(_) { return none }
 
   junction = devices.junctions_of(reading.part)[devices.emitter_junction]
@@ -64,4 +80,9 @@ pub fn emitter_breakdown(reading: Reading) -> Text? {
 
   (name, volts) = (reading.part.name, quantity.format(reverse_bias, :volts))
   "the emitter junction of {name} is reverse-biased by {volts}: breakdown isn't modeled"
+}
+
+fn instability(circuit: Circuit, point: OperatingPoint) -> Text? {
+  if not newton.is_unstable(circuit, point) { return none }
+  "this balance is unstable: positive feedback would tip the circuit into another state"
 }

@@ -46,7 +46,7 @@ test "emitter warnings come between those of junctions and of instability, and h
     "a junction of D1 {too_far}",
     breakdown_of("Q4", "2.00000 kV"),
     breakdown_of("Q3", "2.00000 kV"),
-    instability,
+    "this balance is unstable: positive feedback would tip the circuit into another state",
   ]
 }
 
