@@ -4,7 +4,6 @@ import ./balance { Guess, OperatingPoint }
 import ./circuit { Circuit, Node, Part, ground }
 import ./devices
 import ./linear
-import ./sections
 import ./wide { Wide }
 
 const max_iterations = 100
@@ -79,18 +78,9 @@ fn trusted_fraction(circuit: Circuit, biases: [List<Wide>], changes: [Wide]) -> 
   fraction
 }
 
-// Whether the slightest disturbance would grow, as at the midpoint of a flip-flop. An even number
-// of modes that run away within one section goes unnoticed.
-pub fn is_unstable(circuit: Circuit, point: OperatingPoint) -> Bool {
-  sections.split(circuit).any(section => {
-    biases = section.positions.map(at => devices.biases(circuit.parts[at], point.voltages))
-    has_odd_runaways(section.circuit, biases)
-  })
-}
-
 // In a circuit without gain, the tangent's determinant has a factor of -1 for each voltage source.
 // The opposite sign means an odd number of modes that run away, whatever the capacitances are.
-fn has_odd_runaways(circuit: Circuit, biases: [List<Wide>]) -> Bool {
+pub fn has_odd_runaways(circuit: Circuit, biases: [List<Wide>]) -> Bool {
   // The biases alone fix the determinant, so any voltages will do.
   voltages = Guess.all_zero(circuit).voltages
   Tangent { system, sources, .. } = Tangent(circuit, voltages, biases)

@@ -5,8 +5,8 @@ import ./balance { OperatingPoint }
 import ./circuit { Circuit }
 import ./devices { Reading }
 import ./lone_nodes { LoneNode }
-import ./newton
 import ./quantity
+import ./stability
 
 // The models have no series resistance and no breakdown, so beyond these they're fiction.
 const max_believable_amps = 1e3
@@ -83,6 +83,6 @@ fn emitter_breakdown(reading: Reading) -> Text? {
 }
 
 fn instability(circuit: Circuit, point: OperatingPoint) -> Text? {
-  if not newton.is_unstable(circuit, point) { return none }
+  if not stability.is_unstable(circuit, point) { return none }
   "this balance is unstable: positive feedback would tip the circuit into another state"
 }
