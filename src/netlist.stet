@@ -2,6 +2,7 @@
 
 import unicode
 import ./circuit { Circuit, Device, Diode, Node, Part, Polarity, Transistor, Variation, ground }
+import ./lexer { Line }
 import ./quantity { Unit }
 
 pub type BadNetlist = no_parts | bad_line(number: Int, message: Text)
@@ -79,12 +80,7 @@ type Draft {
 }
 
 pub fn parse(text: Str) -> Circuit {
-  check_line_endings(text)
-  lines = text.lines().map(words_of)
-  for_each_line(lines, (first, rest) => {
-    check_is_visible(first)
-    for word in rest { check_is_visible(word) }
-  })
+  lines = lexer.lines_of(text) catch e { fail BadNetlist.bad_line(e.line_number, e.message) }
 
   // The models are read first, since a part may use one that's defined below it.
   var draft = Draft {}
@@ -105,58 +101,11 @@ pub fn parse(text: Str) -> Circuit {
   Circuit { node_names: draft.node_names, parts: draft.parts, variations: draft.variations }
 }
 
-// An editor may show what follows any of these as a new line, though a comment would swallow it.
-fn is_line_break(c: Char) -> Bool {
-  c is '\r' | '\u{b}' | '\u{c}' | '\u{85}' | '\u{2028}' | '\u{2029}'
-}
-
-fn check_line_endings(text: Str) {
-  for index, line in text.lines() {
-    found = line.trim().chars.first_where(is_line_break) else continue
-    name = if found == '\r' { "CR alone" } else { code_point(found) }
-    fail BadNetlist.bad_line(index + 1, "a line has to end in LF or CR LF, and not in {name}")
+// Passes on the first word and the others of each line, and numbers a mistake.
+fn for_each_line(lines: [Line], handle: fn(Text, [Text]) fails Mistake) {
+  for line in lines {
+    handle(line.first, line.rest) catch e { fail BadNetlist.bad_line(line.number, e.message) }
   }
-}
-
-// U+2800 is the blank Braille cell, which Unicode counts as a symbol. The ranges beside it are the
-// format controls that it doesn't count as ignorable.
-fn is_invisible(c: Char) -> Bool {
-  if c is '!'..='~' { return false }  // Nearly every character is, so this keeps reading quick.
-
-  is_control_code = c is '\u{0}'..='\u{1f}' | '\u{7f}'..='\u{9f}'
-  is_blank = c is '\u{2800}' | '\u{fff9}'..='\u{fffb}' | '\u{13430}'..='\u{1343f}'
-  is_control_code or is_blank or c.is_space() or unicode.is_default_ignorable(c)
-}
-
-// An invisible character would make two nodes of what looks like one name.
-fn check_is_visible(word: Str) {
-  if word.chars.first_where(is_invisible) is some(found) {
-    fail mistake("there's an invisible character, {code_point(found)}, in {word}")
-  }
-}
-
-fn code_point(c: Char) -> Text { "U+{Int(c).hex(4).upper_ascii()}" }
-
-// Passes on the first word and the others of each line that has any, and numbers a mistake.
-fn for_each_line(lines: [List<Text>], handle: fn(Text, [Text]) fails Mistake) {
-  for index, words in lines {
-    first = words.first() else continue
-    handle(first, words[1..]) catch e { fail BadNetlist.bad_line(index + 1, e.message) }
-  }
-}
-
-// `words` and `trim` would also pass over a form feed, which has to be refused.
-const separators = ascii_set(" \t\r")
-
-// A line's words, without its comment.
-fn words_of(line: Str) -> List<Text> {
-  if line.trim_chars(separators).starts_with("*") { return [] }
-  (content, _) = line.cut(';')
-  words_in(content.replace("=", " = "))
-}
-
-fn words_in(text: Str) -> List<Text> {
-  text.split_in(separators).filter(word => not word.is_empty()).map(word => "{word}")
 }
 
 fn Draft.read_line(edit self, first: Str, rest: [Text]) {
@@ -307,6 +256,9 @@ fn Draft.read_device(
     :resistor => :resistor(read_positive(value_word(kind, words), :ohms, "a resistance"))
     :voltage_source => :voltage_source(read_number(value_word(kind, words), :volts))
     :current_source => :current_source(read_number(value_word(kind, words), :amps))
+
+    // A size has no effect on a steady state, so a Device doesn't keep it. It's still read, so that
+    // a slip such as a missing size or a wrong unit is refused and not ignored.
     :capacitor => {
       _ = read_positive(value_word(kind, words), :farads, "a capacitance")
       :capacitor
@@ -371,7 +323,7 @@ fn split_model(words: [Text]) -> (List<Text>, List<Text>) {
   if text.cut('(') is (before, some(after))
       and after.strip_suffix(")") is some(inside)
       and (before + inside).find_in(parentheses) is none {
-    return (words_in(before), words_in(inside))
+    return (lexer.words_in(before), lexer.words_in(inside))
   }
 
   fail mistake("a model may have one pair of parentheses, around all of its constants")

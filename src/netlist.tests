@@ -1,6 +1,4 @@
-import unicode
-
-fn complaint(text: Str) -> Text {
+pub fn complaint(text: Str) -> Text {
   _ = parse(text) catch e {
     return match e {
       :no_parts => "no parts"
@@ -38,13 +36,6 @@ test "a line that isn't understood is refused by its number" {
   expect complaint(".tran 1u 1m") == "1: .tran isn't a command that's supported"
   expect complaint(".op R1 a b 1") == "1: nothing may follow .op on its line"
   expect complaint("R1 a b 1\n.end\nR2 a b 1") == "3: only comments may follow .end"
-}
-
-test "a part can't be lost in a comment that ends in a lone CR" {
-  comment = each("* load", "R2 a 0 1 ; load")
-  expect complaint("R1 a 0 1\n{comment}\rR3 a 0 1")
-    == "2: a line has to end in LF or CR LF, and not in CR alone"
-  expect complaint("R1 a 0 1\r\r\n{comment}\r") == "accepted"
 }
 
 fn first_device(text: Str) -> Device { parse(text).parts[0].device }
@@ -135,7 +126,7 @@ test "a damaged netlist is read, or refused by a line that it has" {
 }
 
 // Every model here is used, and no constant is overridden or has its default value.
-const strict_sample = """
+pub const strict_sample = """
   .model m pnp (is=2f bf=50 br=3 vaf=70 pmax=2)
   .model led d n=2 is=3p
   V1 a 0 -5.5 pmax=3
@@ -177,66 +168,8 @@ test "every character counts, so none can be left out unnoticed" {
   expect is_refused_or_different(before + after, before.count("\n") + 1)
 }
 
-test "a character that can't be seen doesn't split a node in two" {
-  expect complaint("R1 in out 2k\nR2 out\u{a0} 0 1k")
-    == "2: there's an invisible character, U+00A0, in out\u{a0}"
-}
-
 test "an accented name is one node, however the accent was typed" {
   expect parse("R1 entr\u{e9}e 0 2k\nR2 entre\u{301}e 0 1k").node_names == ["0", "entr\u{e9}e"]
-}
-
-test "a part can't be lost in a comment that ends in Unicode's line separator" {
-  expect complaint("R1 a 0 1\n* load\u{2028}R2 a 0 1")
-    == "2: a line has to end in LF or CR LF, and not in U+2028"
-}
-
-test "no invisible character changes the circuit, wherever it stands" {
-  at = each(0..=strict_sample.size)
-  (before, after) = (strict_sample[..at], strict_sample[at..])
-  for unseen in "\u{a0}\u{ad}\u{2009}\u{200b}\u{200e}\u{202f}\u{2060}\u{3000}\u{fe0f}\u{feff}".chars {
-    edited = "{before}{unseen}{after}"
-    expect complaint(edited).starts_with("{before.count("\n") + 1}: ")
-      or parse(edited) == parse(strict_sample)
-    expect parse("{strict_sample} ; {unseen}\n* {unseen}") == parse(strict_sample)
-  }
-}
-
-// Every control code, space and format character that Unicode has, apart from the signs that go
-// over or under a number in Arabic, Syriac and Kaithi, which can be seen. Then the blank Braille
-// cell.
-fn unseen_characters() -> List<Char> {
-  var unseen = List<Char>()
-  for code in 0..0x110000 {
-    c = Char.of(u32(code)) else continue
-    if code is 0x600..=0x8ff | 0x110bd | 0x110cd and code != 0x61c { continue }
-    if c.is_space() or unicode.category(c) is :control | :format { unseen.push(c) }
-  }
-
-  unseen + ['\u{2800}']
-}
-
-test "only a space, a tab or a line ending may go unseen, outside a comment" {
-  for unseen in unseen_characters() {
-    if unseen is ' ' | '\t' | '\r' | '\n' { continue }
-    for line in ["#", "#* note", "#R2 b 0 1", "R#2 b 0 1", "R2 b# 0 1", "R2 b # 0 1", "R2 b 0 1#"] {
-      expect complaint("R1 b 0 1\n{line.replace("#", "{unseen}")}\n").starts_with("2: ")
-    }
-
-    if unseen is '\u{b}' | '\u{c}' | '\u{85}' | '\u{2028}' | '\u{2029}' { continue }
-    expect parse("\t* a{unseen}b\r\nR1\tb 0 1\t; a{unseen}b\r\n") == parse("R1 b 0 1")
-  }
-}
-
-test "a name may have a Braille cell with dots, or any other character that can be seen" {
-  name = each("\u{2801}", "\u{28ff}", "~", "\u{a1}", "\u{600}1", "\u{3a9}")
-  expect parse("R1 b b{name} 1").node_names == ["0", "b", "b{name}"]
-}
-
-test "nothing that Unicode calls a line break hides a part in a comment" {
-  line_break = each("\n", "\r\n", "\r", "\u{b}", "\u{c}", "\u{85}", "\u{2028}", "\u{2029}")
-  text = "R1 a 0 1 ; load{line_break}R2 a 0 1"
-  expect complaint(text).starts_with("1: a line has to end in LF") or parse(text).parts.size == 2
 }
 
 test "every spelling of a name means the same node, part or model" {

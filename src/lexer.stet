@@ -1,0 +1,78 @@
+// Turns a netlist's text into lines of visible words, without their comments.
+
+import unicode
+
+// A line that has any words. Lines are numbered from 1.
+pub data Line { number: Int, first: Text, rest: List<Text> }
+
+pub data BadCharacter { line_number: Int, message: Text }
+
+type Role =
+  | visible
+  | separator  // Comes between words.
+  // Is refused even in a comment, since an editor may show what follows as a new line.
+  | line_break
+  | invisible  // Is refused except in a comment, since it could make two nodes of one name.
+
+// A line's margins are the ASCII white space at its two ends.
+type Place = margin | middle
+
+// What becomes of each character, once the text has been split at LF and CR LF.
+table role(c: Char, place: Place) -> Role {
+  '!'..='~'                                 | _            => :visible
+  ' ' or '\t'                               | _            => :separator
+  '\r'                                      | :margin      => :separator
+  '\u{c}'                                   | :margin      => :invisible
+  '\r' or '\u{b}' or '\u{c}'                | _            => :line_break
+  '\u{85}' or '\u{2028}' or '\u{2029}'      | _            => :line_break
+
+  // Control codes, the blank Braille cell, and the format controls that aren't ignorable.
+  '\u{0}'..='\u{1f}' or '\u{7f}'..='\u{9f}' | _            => :invisible
+  '\u{2800}'                                | _            => :invisible
+  '\u{fff9}'..='\u{fffb}' or '\u{13430}'..='\u{1343f}' | _ => :invisible
+
+  _                                         | _            => if c.is_space() or unicode.is_default_ignorable(c) { :invisible } else { :visible }
+}
+
+// A stray line break anywhere is reported before any invisible character.
+pub fn lines_of(text: Str) -> List<Line> {
+  written = text.lines()
+  for index, line in written { check_line_ending(index + 1, line) }
+
+  var lines = List<Line>()
+  for index, line in written {
+    var words = words_in(without_comment(line).replace("=", " = "))
+    for word in words { check_is_visible(index + 1, word) }
+    if words.is_empty() { continue }
+
+    first = words.remove(0)
+    lines.push(Line { number: index + 1, first, rest: words })
+  }
+
+  lines
+}
+
+fn check_line_ending(line_number: Int, line: Str) {
+  found = line.trim().chars.first_where(c => role(c, :middle) == :line_break) else return
+  name = if found == '\r' { "CR alone" } else { code_point(found) }
+  fail BadCharacter { line_number, message: "a line has to end in LF or CR LF, and not in {name}" }
+}
+
+// Only a margin can still hold a form feed, since each line's ending has been checked.
+fn check_is_visible(line_number: Int, word: Str) {
+  found = word.chars.first_where(c => role(c, :margin) != :visible) else return
+  message = "there's an invisible character, {code_point(found)}, in {word}"
+  fail BadCharacter { line_number, message }
+}
+
+fn code_point(c: Char) -> Text { "U+{Int(c).hex(4).upper_ascii()}" }
+
+const separators = ascii_set_where(byte => role(Char(byte), :margin) == :separator)
+
+fn without_comment(line: Str) -> Str {
+  if line.trim_chars(separators).starts_with("*") { "" } else { line.cut(';').0 }
+}
+
+pub fn words_in(text: Str) -> List<Text> {
+  text.split_in(separators).filter(word => not word.is_empty()).map(word => "{word}")
+}
