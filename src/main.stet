@@ -10,6 +10,7 @@ import ./circuit { Circuit }
 import ./corners
 import ./netlist
 import ./ratings
+import ./refusals
 import ./report
 import ./solver { BadWiring, NoBalance }
 import ./survey { Survey, UnsolvedCorner }
@@ -58,12 +59,7 @@ fn stop(exit: Exit, message: Str) -> Stop { Stop { exit, messages: [message] } }
 fn read_circuit(file: cli.FileOrDash?) -> Circuit {
   bytes = io.reader_or_stdin(file?.path()).read_all() catch e { fail stop(:io_failed, "{e}") }
   text = bytes.utf8() else fail stop(:refused, "the netlist isn't UTF-8 text")
-  netlist.parse(text) catch e {
-    fail stop(:refused, match e {
-      :no_parts => "the netlist has no parts"
-      :bad_line(number, message) => "line {number}: {message}"
-    })
-  }
+  netlist.parse(text) catch e { fail stop(:refused, refusals.bad_netlist(e)) }
 }
 
 fn run(options: Options) -> Exit {
@@ -86,8 +82,8 @@ fn run(options: Options) -> Exit {
 
   listed = read_circuit(options.file)
   if listed.variations.size > corners.max_variations {
-    faults = report.wiring_faults(listed, solver.check_wiring(listed))
-    fail Stop { exit: :refused, messages: faults + [report.too_many_variations(listed)] }
+    faults = refusals.wiring_faults(listed, solver.check_wiring(listed))
+    fail Stop { exit: :refused, messages: faults + [refusals.too_many_variations(listed)] }
   }
 
   (solution, surveyed) = {
@@ -95,11 +91,11 @@ fn run(options: Options) -> Exit {
     (nominal, survey.of(listed, nominal.point))
   } catch e {
     fail match e {
-      BadWiring(wiring) => Stop { exit: :refused, messages: report.wiring_faults(listed, wiring) }
-      NoBalance(failure) => Stop { exit: :no_balance, messages: report.no_balance(failure) }
+      BadWiring(wiring) => Stop { exit: :refused, messages: refusals.wiring_faults(listed, wiring) }
+      NoBalance(failure) => Stop { exit: :no_balance, messages: refusals.no_balance(failure) }
       UnsolvedCorner(unsolved) => Stop {
         exit: :no_balance,
-        messages: report.unsolved_corner(listed, unsolved),
+        messages: refusals.unsolved_corner(listed, unsolved),
       }
     }
   }

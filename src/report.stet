@@ -1,4 +1,4 @@
-// Words the results and the refusals.
+// Words the results.
 
 import printf
 import unicode
@@ -12,8 +12,8 @@ import ./load_lines { Estimate }
 import ./quantity
 import ./ratings { Overload }
 import ./regions
-import ./solver { BadWiring, Method, NoBalance, Solution }
-import ./survey { Survey, UnsolvedCorner }
+import ./solver { Method, Solution }
+import ./survey { Survey }
 import ./warnings
 
 pub fn results(circuit: Circuit, solution: Solution, surveyed: Survey? = none) -> Text {
@@ -196,42 +196,3 @@ fn titled_table(titles: List<Text>, rows: List<List<Text>>) -> Text {
 fn volts(value: F64) -> Text { quantity.format(value, :volts) }
 fn amps(value: F64) -> Text { quantity.format(value, :amps) }
 fn watts(value: F64) -> Text { quantity.format(value, :watts) }
-
-pub fn wiring_faults(circuit: Circuit, wiring: BadWiring) -> List<Text> {
-  var faults = List<Text>()
-  if wiring.floating.size > 0 {
-    noun = if wiring.floating.size == 1 { "node" } else { "nodes" }
-    names = wiring.floating.map(node => circuit.node_names[node]).join(", ")
-    faults.push("no conducting path to ground from {noun} {names}")
-  }
-
-  if wiring.source_loop is some(sources) {
-    has_inductor = sources.any(at => circuit.parts[at].device is :inductor)
-    kinds = if has_inductor { "voltage sources or inductors" } else { "voltage sources" }
-    faults.push("a loop of {kinds}: {sources.map(at => circuit.parts[at].name).join(", ")}")
-  }
-
-  faults
-}
-
-pub fn no_balance(failure: NoBalance) -> List<Text> {
-  percent = ((failure.reached * 1e3).floor() / 10.0).to_fixed(1)
-  var messages: List<Text> = [
-    "no steady state was found: ramping the supplies stopped at {percent}%",
-  ]
-  for warning in failure.readings.filter_map(warnings.overstressed_junction) {
-    messages.push("at that point, {warning}")
-  }
-
-  messages
-}
-
-pub fn too_many_variations(circuit: Circuit) -> Text {
-  "too many things vary: {circuit.variations.size}, and the limit is {corners.max_variations}"
-}
-
-pub fn unsolved_corner(circuit: Circuit, unsolved: UnsolvedCorner) -> List<Text> {
-  var messages = no_balance(unsolved.failure)
-  messages[0] = "at {corners.name(circuit, unsolved.corner)}: {messages[0]}"
-  messages
-}
