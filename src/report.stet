@@ -23,8 +23,8 @@ pub fn results(circuit: Circuit, solution: Solution, surveyed: Survey? = none) -
     part_table(point.readings),
     transistor_table(point.readings),
     overload_table(point.readings),
-    warning_lines(circuit, point),
-    method_line(solution.method),
+    paragraph(warning_lines(circuit, point)),
+    paragraph([method_line(solution.method)]),
   ]
   if surveyed is some(found) { sections.append(corner_sections(circuit, found)) }
   sections.filter(section => not section.is_empty()).join("\n")
@@ -83,27 +83,26 @@ fn overload_table(readings: [Reading]) -> Text {
   titled_table(["Over its rating", "Power", "Rating"], rows)
 }
 
-fn warning_lines(circuit: Circuit, point: OperatingPoint) -> Text {
-  messages = warnings.about(circuit, point)
-  messages.map(message => "Warning: {printf.replace_control_chars(message)}\n").join("")
+fn warning_lines(circuit: Circuit, point: OperatingPoint) -> List<Text> {
+  warnings.about(circuit, point).map(message => "Warning: {message}")
 }
 
 fn method_line(method: Method) -> Text {
   match method {
-    :direct => "Solved directly.\n"
-    :ramped(steps) => "Solved by ramping the supplies in {steps} steps.\n"
-    :settled => "Solved by ramping the supplies, and then letting the circuit settle.\n"
-    :shunted => "Solved by shunting the junctions, and then easing the shunts away.\n"
+    :direct => "Solved directly."
+    :ramped(steps) => "Solved by ramping the supplies in {steps} steps."
+    :settled => "Solved by ramping the supplies, and then letting the circuit settle."
+    :shunted => "Solved by shunting the junctions, and then easing the shunts away."
   }
 }
 
 fn corner_sections(circuit: Circuit, surveyed: Survey) -> List<Text> {
   [
-    "Over the nominal circuit and {corners.count(circuit)} corners:\n",
+    paragraph(["Over the nominal circuit and {corners.count(circuit)} corners:"]),
     node_extremes_table(circuit, surveyed.extremes),
     part_extremes_table(circuit, surveyed.extremes),
     transistor_extremes_table(circuit, surveyed.extremes),
-    finding_lines(circuit, surveyed.findings) + surveyed.estimates.map(estimate_line).join(""),
+    paragraph(finding_lines(circuit, surveyed.findings) + surveyed.estimates.map(estimate_line)),
   ]
 }
 
@@ -154,36 +153,45 @@ fn transistor_extremes_table(circuit: Circuit, extremes: Extremes) -> Text {
   )
 }
 
-fn finding_lines(circuit: Circuit, findings: Findings) -> Text {
-  var lines = ""
+fn finding_lines(circuit: Circuit, findings: Findings) -> List<Text> {
+  var lines = List<Text>()
   for at, part in circuit.parts {
     for found in findings.regions[at] {
-      lines.add(finding_line(circuit, found.corner, "{part.name}'s region is {found.what.label}"))
+      lines.push(finding_line(circuit, found.corner, "{part.name}'s region is {found.what.label}"))
     }
   }
 
   for worst in findings.overloads {
     found = worst else continue
     Overload { name, power, rating } = found.what
-    message = "{name} dissipates {watts(power)}, over its rating of {watts(rating)}"
-    lines.add(finding_line(circuit, found.corner, message))
+    message = "{name} dissipates {power_over_rating(power, rating)}"
+    lines.push(finding_line(circuit, found.corner, message))
   }
 
   for _, first in findings.warnings {
-    if first is some(found) { lines.add(finding_line(circuit, found.corner, found.what)) }
+    if first is some(found) { lines.push(finding_line(circuit, found.corner, found.what)) }
   }
 
   lines
 }
 
 fn finding_line(circuit: Circuit, corner: Corner, message: Str) -> Text {
-  printf.replace_control_chars("At {corners.name(circuit, corner)}: {message}") + "\n"
+  "At {corners.name(circuit, corner)}: {message}"
 }
 
 fn estimate_line(estimate: Estimate) -> Text {
   Estimate { name, power, rating } = estimate
-  message = "{name} may dissipate {watts(power)}, over its rating of {watts(rating)}"
-  printf.replace_control_chars("Between corners: {message}") + "\n"
+  "Between corners: {name} may dissipate {power_over_rating(power, rating)}"
+}
+
+fn power_over_rating(power: F64, rating: F64) -> Text {
+  "{watts(power)}, over its rating of {watts(rating)}"
+}
+
+// Every section but a table is made here. A name may hold what's unsafe to send to a terminal,
+// which this replaces, as `format_table` does in a table.
+fn paragraph(lines: [Text]) -> Text {
+  lines.map(line => "{printf.replace_control_chars(line)}\n").join("")
 }
 
 // The first column holds names. A table without rows is left out.

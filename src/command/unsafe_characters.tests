@@ -28,3 +28,12 @@ test "a finding can't send what's unsafe to print to the terminal" with scenario
     expect not printed.contains("\u{10fe9b}")
   })
 }
+
+test "an estimate can't send what's unsafe to print to the terminal" with scenarios {
+  input = "VCC vcc 0 12\nRB vcc b 470k\nRC vcc c 1k\nQ\u{10fe9b} c b 0 npn bfmax=450 pmax=30m"
+  with_tool(() => {
+    printed = run_command("", input: input).stdout
+    expect printed.contains("\nBetween corners: Q\u{fffd} may dissipate ")
+    expect not printed.contains("\u{10fe9b}")
+  })
+}
