@@ -172,6 +172,16 @@ pub fn Reading.voltage(self, pin: Int, reference: Int) -> F64 {
   @pins[pin].voltage.minus(@pins[reference].voltage).float()
 }
 
+// The part's own voltage, which for a transistor is Vce.
+pub fn Reading.voltage_across(self) -> F64 {
+  if @part.device is :transistor(_) { @voltage(collector, emitter) } else { @voltage(0, 1) }
+}
+
+// The part's own current, which for a transistor is Ic.
+pub fn Reading.current_through(self) -> F64 {
+  if @part.device is :transistor(_) { @pins[collector].current } else { @pins[0].current }
+}
+
 // What one of the part's junctions injects, which is negative if it's reverse-biased.
 pub fn Reading.injection(self, which: Int) -> F64 {
   junction = junctions_of(@part)[which]

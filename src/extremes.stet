@@ -2,7 +2,6 @@
 
 import ./balance { OperatingPoint }
 import ./circuit { collector, emitter }
-import ./devices { Reading }
 
 pub data Span { lowest: F64, highest: F64 }
 
@@ -15,19 +14,16 @@ fn Span.including(self, value: F64) -> Span {
   }
 }
 
-// The voltage is the first pin's above the last's, and the current flows in at the first. For a
-// transistor, those are Vce and Ic.
+// For a transistor, the voltage and the current are Vce and Ic.
 pub data PartSpans { voltage: Span, current: Span, power: Span }
-
-fn voltage(reading: Reading) -> F64 { reading.voltage(0, reading.pins.size - 1) }
-fn current(reading: Reading) -> F64 { reading.pins[0].current }
 
 pub data Extremes { nodes: List<Span>, parts: List<PartSpans> }
 
 // One of the values that have a span, by the position of its node or its part.
 pub spec type Value = node(Int) | voltage(Int) | current(Int) | power(Int)
 
-// Returns none if there's no such node or part.
+// Returns none if there's no such node or part. Keep this apart from `voltage_across` and
+// `current_through`, which it's there to check.
 pub spec fn value_at(point: OperatingPoint, value: Value) -> F64? {
   match value {
     :node(node) => point.voltages.get(node)?.float()
@@ -75,8 +71,8 @@ pub fn Extremes.of(point: OperatingPoint) -> Extremes {
   Extremes {
     nodes: point.voltages.map(volts => Span.of(volts.float())),
     parts: point.readings.map(reading => PartSpans {
-      voltage: Span.of(voltage(reading)),
-      current: Span.of(current(reading)),
+      voltage: Span.of(reading.voltage_across()),
+      current: Span.of(reading.current_through()),
       power: Span.of(reading.power()),
     }),
   }
@@ -96,8 +92,8 @@ pub fn Extremes.take_in(edit self, point: OperatingPoint) {
 
   @nodes = List.filled_by(@nodes.size, node => @nodes[node].including(point.voltages[node].float()))
   @parts = List.filled_by(@parts.size, at => PartSpans {
-    voltage: @parts[at].voltage.including(voltage(point.readings[at])),
-    current: @parts[at].current.including(current(point.readings[at])),
+    voltage: @parts[at].voltage.including(point.readings[at].voltage_across()),
+    current: @parts[at].current.including(point.readings[at].current_through()),
     power: @parts[at].power.including(point.readings[at].power()),
   })
 }

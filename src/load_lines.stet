@@ -1,7 +1,6 @@
 // Estimates a transistor's power between the corners, where it can be higher than at any of them.
 
 import ./balance { OperatingPoint }
-import ./circuit { collector, emitter }
 import ./devices { Reading }
 import ./findings { Finding }
 import ./ratings { Overload }
@@ -10,7 +9,7 @@ import ./ratings { Overload }
 data Point { volts: F64, amps: F64 }
 
 fn Point.of(reading: Reading) -> Point {
-  Point { volts: reading.voltage(collector, emitter), amps: reading.pins[collector].current }
+  Point { volts: reading.voltage_across(), amps: reading.current_through() }
 }
 
 // The straight line from the point with the largest Vce to the one with the largest Ic.

@@ -3,7 +3,7 @@
 import printf
 import unicode
 import ./balance { OperatingPoint }
-import ./circuit { Circuit, base, collector, emitter, ground }
+import ./circuit { Circuit, base, emitter, ground }
 import ./corners { Corner }
 import ./devices { Reading }
 import ./extremes { Extremes }
@@ -43,11 +43,10 @@ fn part_table(readings: [Reading]) -> Text {
   var rows = List<List<Text>>()
   for reading in readings {
     if reading.part.device is :transistor(_) { continue }
-    current = reading.pins[0].current
     rows.push([
       reading.part.name,
-      volts(reading.voltage(0, 1)),
-      amps(current),
+      volts(reading.voltage_across()),
+      amps(reading.current_through()),
       watts(reading.power()),
     ])
   }
@@ -63,9 +62,9 @@ fn transistor_table(readings: [Reading]) -> Text {
       reading.part.name,
       region.label,
       volts(reading.voltage(base, emitter)),
-      volts(reading.voltage(collector, emitter)),
+      volts(reading.voltage_across()),
       amps(reading.pins[base].current),
-      amps(reading.pins[collector].current),
+      amps(reading.current_through()),
       amps(reading.pins[emitter].current),
       watts(reading.power()),
     ])
