@@ -7,31 +7,30 @@ pub data Line { number: Int, first: Text, rest: List<Text> }
 
 pub data BadCharacter { line_number: Int, message: Text }
 
-type Role =
-  | visible
-  | separator  // Comes between words.
-  // Is refused even in a comment, since an editor may show what follows as a new line.
-  | line_break
-  | invisible  // Is refused except in a comment, since it could make two nodes of one name.
+// A line break is refused even in a comment, since an editor may show what follows it as a new
+// line. An invisible character is refused only in a word, where it could make two nodes of what
+// looks like one name.
+type Role = visible | separator | line_break | invisible
 
 // A line's margins are the ASCII white space at its two ends.
 type Place = margin | middle
 
 // What becomes of each character, once the text has been split at LF and CR LF.
-table role(c: Char, place: Place) -> Role {
-  '!'..='~'                                 | _            => :visible
-  ' ' or '\t'                               | _            => :separator
-  '\r'                                      | :margin      => :separator
-  '\u{c}'                                   | :margin      => :invisible
-  '\r' or '\u{b}' or '\u{c}'                | _            => :line_break
-  '\u{85}' or '\u{2028}' or '\u{2029}'      | _            => :line_break
+fn role(c: Char, place: Place) -> Role {
+  match c {
+    '!'..='~' => :visible  // Nearly every character is, so this comes first.
+    ' ' | '\t' => :separator
+    '\r' if place == :margin => :separator
+    '\u{c}' if place == :margin => :invisible  // This is the form feed.
+    '\r' | '\u{b}' | '\u{c}' | '\u{85}' | '\u{2028}' | '\u{2029}' => :line_break
 
-  // Control codes, the blank Braille cell, and the format controls that aren't ignorable.
-  '\u{0}'..='\u{1f}' or '\u{7f}'..='\u{9f}' | _            => :invisible
-  '\u{2800}'                                | _            => :invisible
-  '\u{fff9}'..='\u{fffb}' or '\u{13430}'..='\u{1343f}' | _ => :invisible
-
-  _                                         | _            => if c.is_space() or unicode.is_default_ignorable(c) { :invisible } else { :visible }
+    // These are the control codes, the blank Braille cell, which Unicode counts as a symbol, and
+    // the format controls that it doesn't count as ignorable.
+    '\u{0}'..='\u{1f}' | '\u{7f}'..='\u{9f}' => :invisible
+    '\u{2800}' => :invisible
+    '\u{fff9}'..='\u{fffb}' | '\u{13430}'..='\u{1343f}' => :invisible
+    else => if c.is_space() or unicode.is_default_ignorable(c) { :invisible } else { :visible }
+  }
 }
 
 // A stray line break anywhere is reported before any invisible character.
