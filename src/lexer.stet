@@ -2,8 +2,8 @@
 
 import unicode
 
-// A line that has any words. Lines are numbered from 1.
-pub data Line { number: Int, first: Text, rest: List<Text> }
+// Lines are numbered from 1, and those that are blank or only a comment are left out.
+pub data Line { number: Int, words: List<Text> } where words.size > 0
 
 pub data BadCharacter { line_number: Int, message: Text }
 
@@ -15,8 +15,9 @@ type Role = visible | separator | line_break | invisible
 // A line's margins are the ASCII white space at its two ends.
 type Place = margin | middle
 
-// What becomes of each character, once the text has been split at LF and CR LF.
-fn role(c: Char, place: Place) -> Role {
+// What becomes of each character, once the text has been split at LF and CR LF. It's
+// inline so that the search for line breaks doesn't pay for the last arm.
+inline fn role(c: Char, place: Place) -> Role {
   match c {
     '!'..='~' => :visible  // Nearly every character is, so this comes first.
     ' ' | '\t' => :separator
@@ -40,12 +41,9 @@ pub fn lines_of(text: Str) -> List<Line> {
 
   var lines = List<Line>()
   for index, line in written {
-    var words = words_in(without_comment(line).replace("=", " = "))
+    words = words_of(line)
     for word in words { check_is_visible(index + 1, word) }
-    if words.is_empty() { continue }
-
-    first = words.remove(0)
-    lines.push(Line { number: index + 1, first, rest: words })
+    if words.size > 0 { lines.push(Line { number: index + 1, words }) }
   }
 
   lines
@@ -68,8 +66,11 @@ fn code_point(c: Char) -> Text { "U+{Int(c).hex(4).upper_ascii()}" }
 
 const separators = ascii_set_where(byte => role(Char(byte), :margin) == :separator)
 
-fn without_comment(line: Str) -> Str {
-  if line.trim_chars(separators).starts_with("*") { "" } else { line.cut(';').0 }
+// A line's words, without its comment.
+fn words_of(line: Str) -> List<Text> {
+  if line.trim_chars(separators).starts_with("*") { return [] }
+  (content, _) = line.cut(';')
+  words_in(content.replace("=", " = "))
 }
 
 pub fn words_in(text: Str) -> List<Text> {

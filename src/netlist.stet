@@ -104,7 +104,8 @@ pub fn parse(text: Str) -> Circuit {
 // Passes on the first word and the others of each line, and numbers a mistake.
 fn for_each_line(lines: [Line], handle: fn(Text, [Text]) fails Mistake) {
   for line in lines {
-    handle(line.first, line.rest) catch e { fail BadNetlist.bad_line(line.number, e.message) }
+    Line { number, words } = line
+    handle(words[0], words[1..]) catch e { fail BadNetlist.bad_line(number, e.message) }
   }
 }
 
