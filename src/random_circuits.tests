@@ -1,5 +1,6 @@
 // Solves random circuits, and checks each answer against the textbook.
 
+import crc
 import random
 import ./solver
 import ./textbook { Bipolar, Element }
@@ -41,12 +42,10 @@ fn random_circuit(edit rng: random.Rng) -> List<Element> {
   elements
 }
 
-fn check_circuit(seed: u64) {
+test "a random circuit is solved, and obeys the textbook" (seed: u64) {
   var rng = random.new(seed)
   _ = textbook.solve_and_check(random_circuit(edit rng))
 }
-
-test "a random circuit is solved, and obeys the textbook" (seed: u64) { check_circuit(seed) }
 
 type Celsius = Int where -100 <= it <= 200
 
@@ -54,8 +53,6 @@ test "a random circuit obeys the textbook at any temperature" (seed: u64, celsiu
   var rng = random.new(seed)
   _ = textbook.solve_and_check(random_circuit(edit rng), F64(celsius))
 }
-
-test "a transistor with 5 A in its base and 185 uA in its collector" { check_circuit(793502) }
 
 // Here the junctions go straight between any nodes, with no resistor of their own. If `is_stiff`,
 // that includes the supplies' nodes, and otherwise each supply is behind a resistor.
@@ -89,11 +86,6 @@ test "with junctions across the supplies, any answer that's printed is right" (s
   }
 }
 
-test "a latch with nothing between its transistors is followed to its new state" {
-  seed = each(17398, 149481, 255799, 255935, 317137, 322805, 455727, 708001, 724345)
-  _ = textbook.solve_and_check(bare_circuit(u64(seed), is_stiff: false))
-}
-
 test "a circuit with capacitors and inductors is solved, and obeys the textbook" (seed: u64) {
   var rng = random.new(seed)
   plain = if rng.chance(0.5) {
@@ -110,8 +102,35 @@ test "an inductor shows no voltage and no power, even with an absurd current" (s
   _ = textbook.solve_and_check(elements) catch solver.NoBalance(_) { return }
 }
 
-test "an inductor to ground has no power, though rounding leaves a trace of a voltage" {
-  seed = u64(each(110, 213))
-  elements = textbook.with_capacitors_and_inductors(bare_circuit(seed, is_stiff: true), seed)
+// Each seed below stands for a circuit that once failed. A change in the order of the draws would
+// quietly put another in its place, so `checksum` is the CRC-32 of its netlist.
+fn check_again(elements: [Element], checksum: Int) {
+  expect Int(crc.crc32(0, textbook.netlist_lines(elements).join("\n"))) == checksum
   _ = textbook.solve_and_check(elements)
+}
+
+test "a transistor with 5 A in its base and 185 uA in its collector" {
+  var rng = random.new(793502)
+  check_again(random_circuit(edit rng), 0x4580440f)
+}
+
+test "a latch with nothing between its transistors is followed to its new state" {
+  (seed, checksum) = each(
+    (17398, 0xddf11365),
+    (149481, 0x8acc0b93),
+    (255799, 0x5a2e59cd),
+    (255935, 0xc456b408),
+    (317137, 0x58f625d5),
+    (322805, 0xe577358a),
+    (455727, 0x86e425c0),
+    (708001, 0x71ded9cf),
+    (724345, 0x27c638a3),
+  )
+  check_again(bare_circuit(u64(seed), is_stiff: false), checksum)
+}
+
+test "an inductor to ground has no power, though rounding leaves a trace of a voltage" {
+  (seed, checksum) = each((110, 0x04defa5c), (213, 0xdccbe977))
+  plain = bare_circuit(u64(seed), is_stiff: true)
+  check_again(textbook.with_capacitors_and_inductors(plain, u64(seed)), checksum)
 }

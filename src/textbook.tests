@@ -49,6 +49,10 @@ fn line_for(number: Int, element: Element) -> Text {
   "{line} pmax={rating}"
 }
 
+pub fn netlist_lines(elements: [Element]) -> List<Text> {
+  List.filled_by(elements.size, i => line_for(i, elements[i]))
+}
+
 // The current that each pin draws from its node. `found_current` is for a supply or an inductor.
 fn drawn(element: Element, v: [F64], found_current: F64, heat: Heat) -> List<(Int, F64)> {
   Heat { thermal, growth } = heat
@@ -137,7 +141,7 @@ pub fn check_solver<E>(
   celsius: F64?,
   solve: fn(Circuit) -> Solution fails E,
 ) -> Answer {
-  lines = List.filled_by(elements.size, i => line_for(i, elements[i]))
+  lines = netlist_lines(elements)
   setting = if celsius is some(degrees) { ".temp {degrees}\n" } else { "" }
   read = netlist.parse(setting + lines.join("\n"))
   solution = solve(read)
