@@ -2,6 +2,7 @@
 // own point of the ramp, so these are the circuits that try the settling.
 
 import random
+import ./sketches
 import ./textbook { Answer, Bipolar, Element }
 
 const ground = 0
@@ -108,7 +109,7 @@ test "a board is solved at the coldest and the hottest temperature" (seed: u64, 
 
 test "a board is solved with its capacitors and inductors in" (seed: u64) {
   set_time_limit(120s)
-  _ = textbook.solve_and_check(textbook.with_capacitors_and_inductors(random_board(seed), seed))
+  _ = textbook.solve_and_check(sketches.with_capacitors_and_inductors(random_board(seed), seed))
 }
 
 // If hardly any did, the settling could break unnoticed.

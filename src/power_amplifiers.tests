@@ -2,6 +2,7 @@
 // solution, so these are the circuits that try the ramp.
 
 import random
+import ./sketches
 import ./textbook { Answer, Bipolar, Element }
 
 // The nodes. "Upper" and "lower" are as drawn with a PNP input pair.
@@ -107,7 +108,7 @@ test "a power amplifier is solved at the coldest and the hottest temperature" (s
 test "a power amplifier rests at the same voltages with its capacitors and inductors in" (
   seed: u64,
 ) {
-  dressed = textbook.with_capacitors_and_inductors(random_amplifier(seed), seed)
+  dressed = sketches.with_capacitors_and_inductors(random_amplifier(seed), seed)
   answer = textbook.solve_and_check(dressed)
   for node, volts in check_amplifier(seed).voltages {
     expect answer.voltages[node].is_near(volts, 1e-6)

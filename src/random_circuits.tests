@@ -2,6 +2,7 @@
 
 import crc
 import random
+import ./sketches
 import ./solver
 import ./textbook { Bipolar, Element }
 
@@ -94,11 +95,11 @@ test "a circuit with capacitors and inductors is solved, and obeys the textbook"
     bare_circuit(seed, is_stiff: false)
   }
 
-  _ = textbook.solve_and_check(textbook.with_capacitors_and_inductors(plain, seed))
+  _ = textbook.solve_and_check(sketches.with_capacitors_and_inductors(plain, seed))
 }
 
 test "an inductor shows no voltage and no power, even with an absurd current" (seed: u64) {
-  elements = textbook.with_capacitors_and_inductors(bare_circuit(seed, is_stiff: true), seed)
+  elements = sketches.with_capacitors_and_inductors(bare_circuit(seed, is_stiff: true), seed)
   _ = textbook.solve_and_check(elements) catch solver.NoBalance(_) { return }
 }
 
@@ -132,5 +133,5 @@ test "a latch with nothing between its transistors is followed to its new state"
 test "an inductor to ground has no power, though rounding leaves a trace of a voltage" {
   (seed, checksum) = each((110, 0x04defa5c), (213, 0xdccbe977))
   plain = bare_circuit(u64(seed), is_stiff: true)
-  check_again(textbook.with_capacitors_and_inductors(plain, u64(seed)), checksum)
+  check_again(sketches.with_capacitors_and_inductors(plain, u64(seed)), checksum)
 }

@@ -3,8 +3,8 @@
 
 import random
 import ./netlist
+import ./printed_tables { amount, cell, printed_table }
 import ./report
-import ./textbook
 
 // A netlist's line, and the lines to put in its place for the nominal circuit, and for its low and
 // its high if it varies.
@@ -145,19 +145,16 @@ fn edited_netlists(lines: [Line]) -> List<(Text, Text)> {
   all.map(((name, text)) => ("{name.trim_prefix(", ")}", text))
 }
 
-// The two words of an amount, as it's printed in a row.
-fn cell(row: [Text], at: Int) -> Text { "{row[at]} {row[at + 1]}" }
-
 // Each of `columns` has where a value is in a report's row, and whether its highest is wanted.
 fn check_table(printed: Str, reports: [Text], title: Str, columns: [(Int, Bool)]) {
-  tables = reports.map(text => textbook.printed_table(text, title))
-  found = textbook.printed_table(printed, title)
+  tables = reports.map(text => printed_table(text, title))
+  found = printed_table(printed, title)
   expect found.keys() == tables[0].keys()
   for name, row in found {
     expect row.size == 2 * columns.size
     for i, (at, is_highest) in columns {
-      amounts = tables.map(rows => textbook.amount(rows[name], at))
-      expect textbook.amount(row, 2 * i) == if is_highest { amounts.max() } else { amounts.min() }
+      amounts = tables.map(rows => amount(rows[name], at))
+      expect amount(row, 2 * i) == if is_highest { amounts.max() } else { amounts.min() }
     }
   }
 }
@@ -171,10 +168,10 @@ fn warning_that_starts(printed: Str, start: Str) -> Str? {
 // `runs` has each corner's name and report.
 fn expected_findings(lines: [Line], nominal: Str, runs: [(Text, Text)]) -> List<Text> {
   var expected = List<Text>()
-  for name, row in textbook.printed_table(nominal, "Transistor") {
+  for name, row in printed_table(nominal, "Transistor") {
     var seen = Set.of([row[0]])
     for (corner, printed) in runs {
-      region = textbook.printed_table(printed, "Transistor")[name][0]
+      region = printed_table(printed, "Transistor")[name][0]
       if seen.add(region) { expected.push("At {corner}: {name}'s region is {region}") }
     }
   }
@@ -182,10 +179,10 @@ fn expected_findings(lines: [Line], nominal: Str, runs: [(Text, Text)]) -> List<
   for line in lines {
     var highest = 0.0, worst = List<Text>()
     for (corner, printed) in runs {
-      overloads = textbook.printed_table(printed, "Over its rating")
+      overloads = printed_table(printed, "Over its rating")
       row = overloads.get(line.name) else continue
-      if textbook.amount(row, 0) <= highest { continue }
-      highest = textbook.amount(row, 0)
+      if amount(row, 0) <= highest { continue }
+      highest = amount(row, 0)
       worst = [
         "At {corner}: {line.name} dissipates {cell(row, 0)}, over its rating of {cell(row, 2)}",
       ]
@@ -231,8 +228,8 @@ fn check_estimates(printed: [Text], netlists: [Text]) {
   for i, (name, peak, rating) in expected {
     words = printed[i].replace(",", "").words().map(word => "{word}")
     expect printed[i].starts_with("Between corners: {name} may dissipate ")
-    expect textbook.amount(words, 5).is_near(peak, 1e-5 * peak)
-    expect textbook.amount(words, 11).is_near(rating, 1e-5 * rating)
+    expect amount(words, 5).is_near(peak, 1e-5 * peak)
+    expect amount(words, 11).is_near(rating, 1e-5 * rating)
   }
 }
 

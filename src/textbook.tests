@@ -1,10 +1,10 @@
 // Checks an answer, and the report that's printed of it, against the textbook's equations, which
 // are written out here without any of the program's code.
 
-import random
 import ./balance { OperatingPoint }
 import ./circuit { Circuit }
 import ./netlist
+import ./printed_tables { amount, printed_table }
 import ./report
 import ./solver { Method, Solution }
 
@@ -79,55 +79,6 @@ fn drawn(element: Element, v: [F64], found_current: F64, heat: Heat) -> List<(In
   [(from, amps), (to, -amps)]
 }
 
-// The same circuit with inductors in series with some of its parts, and capacitors between any of
-// its nodes. It has an answer if the original does.
-pub fn with_capacitors_and_inductors(elements: [Element], seed: u64) -> List<Element> {
-  var rng = random.new(~seed), dressed = List<Element>(), spare = 0
-  for element in elements {
-    for node in nodes_of(element) { spare = max(spare, node + 1) }
-  }
-
-  for element in elements {
-    if rng.chance(0.7) {
-      dressed.push(element)
-      continue
-    }
-
-    (node, henries) = (nodes_of(element)[0], 10.0.pow(-9.0 * rng.float()))
-    (from, to) = if rng.chance(0.5) { (node, spare) } else { (spare, node) }
-    dressed.append([with_first_pin_on(spare, element), :inductor(from, to, henries)])
-    spare += 1
-  }
-
-  for _ in 0..rng.between(1, 8) {
-    (from, to, farads) = (rng.below(spare), rng.below(spare), 10.0.pow(-12.0 * rng.float()))
-    dressed.insert(rng.below(dressed.size), :capacitor(from, to, farads))
-  }
-
-  dressed
-}
-
-fn nodes_of(element: Element) -> List<Int> {
-  match element {
-    :supply(node, _) => [node, 0]
-    :resistor(a, b, _) | :pump(a, b, _) | :capacitor(a, b, _) | :inductor(a, b, _) => [a, b]
-    :diode(a, b) => [a, b]
-    :bipolar(q) => [q.c, q.b, q.e]
-  }
-}
-
-fn with_first_pin_on(node: Int, element: Element) -> Element {
-  match element {
-    :supply(_, volts) => :supply(node, volts)
-    :resistor(_, to, ohms) => :resistor(node, to, ohms)
-    :pump(_, to, amps) => :pump(node, to, amps)
-    :capacitor(_, to, farads) => :capacitor(node, to, farads)
-    :inductor(_, to, henries) => :inductor(node, to, henries)
-    :diode(_, to) => :diode(node, to)
-    :bipolar(q) => :bipolar(Bipolar { ..q, c: node })
-  }
-}
-
 // `voltages` are by the numbers that the elements give their nodes.
 pub data Answer { voltages: List<F64>, method: Method }
 
@@ -184,29 +135,6 @@ fn check_equations(elements: [Element], voltages: [F64], point: OperatingPoint, 
   }
 
   for node in 0..voltages.size { expect net[node].abs() <= 1e-12 + 1e-9 * largest[node] }
-}
-
-// Each row of the table whose heading begins with `title`, by its first word.
-pub fn printed_table(printed: Str, title: Str) -> Map<Text, List<Text>> {
-  var rows = Map<Text, List<Text>>()
-  for section in printed.split_text("\n\n") {
-    if not section.starts_with(title) { continue }
-    for line in section.lines()[1..] {
-      words = line.words().map(word => "{word}")
-      expect not rows.has(words[0])
-      rows[words[0]] = words[1..]
-    }
-  }
-
-  rows
-}
-
-// The amount that's printed as two of a row's words, such as 1.50000 mA.
-pub fn amount(row: [Text], at: Int) -> F64 {
-  number = row[at].to_float() else panic("{row[at]} isn't a number")
-  if row[at + 1].size == 1 { return number }
-  rank = "fpnum kMGT".find(row[at + 1][0]) else panic("{row[at + 1]} has no known prefix")
-  number * 1e3.powi(rank - 5)
 }
 
 fn is_printed_as(exact: F64, printed: F64, slack: F64) -> Bool {
