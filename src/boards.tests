@@ -2,63 +2,44 @@
 // own point of the ramp, so these are the circuits that try the settling.
 
 import random
-import ./sketches
-import ./textbook { Answer, Bipolar, Element }
+import ./sketches { Sketch, log_between }
+import ./textbook { Answer, Bipolar, Element, npn, pnp }
 
 const ground = 0
 const supply = 1
 
 // The stages are fed from the node `rail`.
-type Board {
-  rng: random.Rng,
-  elements: List<Element> = [],
-  rail: Int = supply,
-  node_count: Int = 2,
-}
-
-fn Board.between(edit self, low: F64, high: F64) -> F64 { low * (high / low).pow(@rng.float()) }
-
-fn Board.new_node(edit self) -> Int {
-  @node_count += 1
-  @node_count - 1
-}
-
-fn Board.resistor(edit self, from: Int, to: Int, low: F64, high: F64) {
-  ohms = @between(low, high)
-  @elements.push(:resistor(from, to, ohms))
-}
+type Board { sketch: Sketch, rail: Int = supply }
 
 // Returns a new node, with a resistor between it and `from`.
 fn Board.branch(edit self, from: Int, low: F64, high: F64) -> Int {
-  node = @new_node()
-  @resistor(from, node, low, high)
+  node = @sketch.new_node()
+  @sketch.resistor(from, node, low, high)
   node
 }
 
-const npn = 1.0
-const pnp = -1.0
-
 fn Board.transistor(edit self, sign: F64, c: Int, b: Int, e: Int) {
-  (gain, early) = (@between(30.0, 500.0), @between(30.0, 3e3))
-  @elements.push(:bipolar(Bipolar { c, b, e, sign, gain, early }))
+  gain = log_between(edit @sketch.rng, 30.0, 500.0)
+  early = log_between(edit @sketch.rng, 30.0, 3e3)
+  @sketch.elements.push(:bipolar(Bipolar { c, b, e, sign, gain, early }))
 }
 
 fn Board.thyristor(edit self) {
   anode = @branch(@rail, 10.0, 10e3)
   gate = @branch(@rail, 1e3, 100e3)
-  @resistor(gate, ground, 100.0, 10e3)
-  inner = if @rng.chance(0.5) { @branch(anode, 100.0, 10e3) } else { @new_node() }
+  @sketch.resistor(gate, ground, 100.0, 10e3)
+  inner = if @sketch.rng.chance(0.5) { @branch(anode, 100.0, 10e3) } else { @sketch.new_node() }
   @transistor(pnp, gate, inner, anode)
   @transistor(npn, inner, gate, ground)
 }
 
 fn Board.schmitt_trigger(edit self) {
   input = @branch(@rail, 3e3, 30e3)
-  @resistor(input, ground, 3e3, 10e3)
+  @sketch.resistor(input, ground, 3e3, 10e3)
   emitters = @branch(ground, 100.0, 1e3)
   inverted = @branch(@rail, 2e3, 10e3)
   divided = @branch(inverted, 3e3, 30e3)
-  @resistor(divided, ground, 10e3, 50e3)
+  @sketch.resistor(divided, ground, 10e3, 50e3)
   output = @branch(@rail, 1e3, 3e3)
   @transistor(npn, inverted, input, emitters)
   @transistor(npn, output, divided, emitters)
@@ -66,7 +47,7 @@ fn Board.schmitt_trigger(edit self) {
 
 fn Board.inverter_chain(edit self) {
   var input = @rail
-  for _ in 0..@rng.between(1, 6) {
+  for _ in 0..@sketch.rng.between(1, 6) {
     base = @branch(input, 1e3, 50e3)
     output = @branch(@rail, 300.0, 10e3)
     @transistor(npn, output, base, ground)
@@ -76,21 +57,21 @@ fn Board.inverter_chain(edit self) {
 
 // Every stage is fed through resistors, so there's always an answer.
 fn random_board(seed: u64) -> List<Element> {
-  var board = Board { rng: random.new(seed) }
-  volts = board.between(5.0, 60.0)
-  board.elements.push(:supply(supply, volts))
+  var board = Board { sketch: Sketch { rng: random.new(seed), node_count: 2 } }
+  volts = log_between(edit board.sketch.rng, 5.0, 60.0)
+  board.sketch.elements.push(:supply(supply, volts))
 
   // A supply that sags lets each stage disturb the others.
-  if board.rng.chance(0.5) { board.rail = board.branch(supply, 0.1, 30.0) }
-  for _ in 0..board.rng.between(2, 12) {
-    match board.rng.below(5) {
+  if board.sketch.rng.chance(0.5) { board.rail = board.branch(supply, 0.1, 30.0) }
+  for _ in 0..board.sketch.rng.between(2, 12) {
+    match board.sketch.rng.below(5) {
       0 => board.schmitt_trigger()
       1 => board.inverter_chain()
       else => board.thyristor()
     }
   }
 
-  board.elements
+  board.sketch.elements
 }
 
 fn check_board(seed: u64, celsius: F64? = none) -> Answer {

@@ -3,43 +3,28 @@
 
 import random
 import ./shunts
+import ./sketches { Sketch, log_between }
 import ./solver { Solution }
-import ./textbook { Answer, Bipolar, Element }
+import ./textbook { Answer, Bipolar, npn, pnp }
 
 const ground = 0
 const upper_rail = 1
 const lower_rail = 2
 const input = 3
 
-const npn = 1.0
-const pnp = -1.0
-
 // `op_amp_inputs` has each op-amp's + and - nodes. The filter's resistors are all near `ohms`.
-type Filter {
-  rng: random.Rng,
-  elements: List<Element> = [],
-  node_count: Int = 4,
-  op_amp_inputs: List<(Int, Int)> = [],
-  ohms: F64 = 10e3,
-}
-
-fn Filter.between(edit self, low: F64, high: F64) -> F64 { low * (high / low).pow(@rng.float()) }
-
-fn Filter.new_node(edit self) -> Int {
-  @node_count += 1
-  @node_count - 1
-}
+type Filter { sketch: Sketch, ohms: F64, op_amp_inputs: List<(Int, Int)> = [] }
 
 fn Filter.resistor(edit self, from: Int, to: Int, low: F64 = 0.7, high: F64 = 1.4) {
-  ohms = @ohms * @between(low, high)
-  @elements.push(:resistor(from, to, ohms))
+  @sketch.resistor(from, to, low, high, @ohms)
 }
 
 // An LM358, with current sources for its bias.
 fn Filter.op_amp(edit self, plus: Int, minus: Int, output: Int) {
   [tail, left, right, mirror, gain_in, buffered, gain_base, drive, upper_base, limit] =
-    List.filled_by(10, _ => @new_node()) else panic("there are ten nodes")
-  (gain, early) = (@between(50.0, 200.0), @between(100.0, 1e4))
+    List.filled_by(10, _ => @sketch.new_node()) else panic("there are ten nodes")
+  gain = log_between(edit @sketch.rng, 50.0, 200.0)
+  early = log_between(edit @sketch.rng, 100.0, 1e4)
   for (sign, c, b, e) in [
     (pnp, lower_rail, minus, left),
     (pnp, mirror, left, tail),
@@ -55,10 +40,10 @@ fn Filter.op_amp(edit self, plus: Int, minus: Int, output: Int) {
     (npn, drive, limit, output),
     (pnp, lower_rail, drive, output),
   ] {
-    @elements.push(:bipolar(Bipolar { c, b, e, sign, gain, early }))
+    @sketch.elements.push(:bipolar(Bipolar { c, b, e, sign, gain, early }))
   }
 
-  @elements.append([
+  @sketch.elements.append([
     :pump(upper_rail, tail, 6e-6),
     :pump(upper_rail, buffered, 4e-6),
     :pump(upper_rail, drive, 100e-6),
@@ -71,30 +56,30 @@ fn Filter.op_amp(edit self, plus: Int, minus: Int, output: Int) {
 
 // Returns the summing node and the output of an integrator that's fed from `from`.
 fn Filter.integrator(edit self, from: Int) -> (Int, Int) {
-  (sum, output) = (@new_node(), @new_node())
+  (sum, output) = (@sketch.new_node(), @sketch.new_node())
   @resistor(from, sum)
-  @elements.push(:capacitor(sum, output, 10e-9))
+  @sketch.elements.push(:capacitor(sum, output, 10e-9))
   @op_amp(ground, sum, output)
   (sum, output)
 }
 
 // Returns the output.
 fn Filter.inverter(edit self, from: Int) -> Int {
-  (sum, output) = (@new_node(), @new_node())
+  (sum, output) = (@sketch.new_node(), @sketch.new_node())
   for node in [from, output] { @resistor(node, sum) }
   @op_amp(ground, sum, output)
   output
 }
 
 fn Filter.state_variable(edit self) {
-  (sum, high_pass) = (@new_node(), @new_node())
+  (sum, high_pass) = (@sketch.new_node(), @sketch.new_node())
   (_, band_pass) = @integrator(high_pass)
   (_, low_pass) = @integrator(band_pass)
   for node in [input, low_pass, high_pass] { @resistor(node, sum) }
 
   // The damping comes through a divider, or through a fourth op-amp.
-  if @rng.chance(0.7) {
-    divided = @new_node()
+  if @sketch.rng.chance(0.7) {
+    divided = @sketch.new_node()
     @resistor(band_pass, divided, 0.5, 20.0)
     @resistor(divided, ground)
     @op_amp(divided, sum, high_pass)
@@ -115,16 +100,18 @@ fn Filter.tow_thomas(edit self) {
 
 // The input is never so large that an op-amp clips.
 fn random_filter(seed: u64) -> Filter {
-  var filter = Filter { rng: random.new(seed) }
-  filter.ohms = filter.between(5e3, 100e3)
-  volts = filter.between(5.0, 18.0)
-  signal = if filter.rng.chance(0.5) { 0.0 } else { 0.3 * volts * (filter.rng.float() - 0.5) }
-  filter.elements = [
+  var rng = random.new(seed)
+  ohms = log_between(edit rng, 5e3, 100e3)
+  volts = log_between(edit rng, 5.0, 18.0)
+  signal = if rng.chance(0.5) { 0.0 } else { 0.3 * volts * (rng.float() - 0.5) }
+
+  var filter = Filter { sketch: Sketch { rng, node_count: 4 }, ohms }
+  filter.sketch.elements = [
     :supply(upper_rail, volts),
     :supply(lower_rail, -volts),
     :supply(input, signal),
   ]
-  if filter.rng.chance(0.5) { filter.state_variable() } else { filter.tow_thomas() }
+  if filter.sketch.rng.chance(0.5) { filter.state_variable() } else { filter.tow_thomas() }
   filter
 }
 
@@ -138,7 +125,7 @@ test "an active filter is solved, and rests where its feedback holds it" {
   set_time_limit(120s)
   (seed, celsius) = each((0, 27.0), (1, 27.0), (2, -40.0), (3, 85.0), (4, 125.0), (5, 27.0))
   filter = random_filter(u64(seed))
-  expect filter.is_working(textbook.solve_and_check(filter.elements, celsius))
+  expect filter.is_working(textbook.solve_and_check(filter.sketch.elements, celsius))
 }
 
 // Any hotter, and leakage can swamp an op-amp's bias currents.
@@ -147,7 +134,7 @@ type Celsius = Int where -100 <= it <= 125
 test "the shunts alone find any filter's working point" (seed: u64, celsius: Celsius) {
   set_time_limit(120s)
   filter = random_filter(seed)
-  answer = textbook.check_solver(filter.elements, F64(celsius), read => Solution {
+  answer = textbook.check_solver(filter.sketch.elements, F64(celsius), read => Solution {
     point: shunts.ease_away(read) else panic("no steady state was found"),
     method: :shunted,
   })

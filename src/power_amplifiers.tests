@@ -2,8 +2,8 @@
 // solution, so these are the circuits that try the ramp.
 
 import random
-import ./sketches
-import ./textbook { Answer, Bipolar, Element }
+import ./sketches { Sketch, log_between }
+import ./textbook { Answer, Bipolar, Element, npn, pnp }
 
 // The nodes. "Upper" and "lower" are as drawn with a PNP input pair.
 const upper_rail = 1
@@ -24,27 +24,22 @@ const lower_emitter = 15
 const output = 16
 
 // `sign` is -1 for the mirror image, in which NPN and PNP change places and the rails are reversed.
-type Drawing { rng: random.Rng, sign: F64, elements: List<Element> = [] }
+type Amplifier { sketch: Sketch, sign: F64, rail_volts: F64 }
 
-fn Drawing.between(edit self, low: F64, high: F64) -> F64 { low * (high / low).pow(@rng.float()) }
-
-fn Drawing.resistor(edit self, from: Int, to: Int, low: F64, high: F64) {
-  ohms = @between(low, high)
-  @elements.push(:resistor(from, to, ohms))
+fn Amplifier.transistor(edit self, sign: F64, c: Int, b: Int, e: Int) {
+  gain = log_between(edit @sketch.rng, 40.0, 400.0)
+  early = log_between(edit @sketch.rng, 50.0, 200.0)
+  @sketch.elements.push(:bipolar(Bipolar { c, b, e, sign: sign * @sign, gain, early }))
 }
 
-fn Drawing.transistor(edit self, sign: F64, c: Int, b: Int, e: Int) {
-  (gain, early) = (@between(40.0, 400.0), @between(50.0, 200.0))
-  @elements.push(:bipolar(Bipolar { c, b, e, sign: sign * @sign, gain, early }))
-}
-
-// Feeds a node from the upper rail, through a current source or a resistor.
-fn Drawing.feed(edit self, node: Int, rail_volts: F64, amps: F64) {
-  @elements.push(
-    if @rng.chance(0.5) {
+// Feeds a node `low` to `high` amps from the upper rail, through a current source or a resistor.
+fn Amplifier.feed(edit self, node: Int, low: F64, high: F64) {
+  amps = log_between(edit @sketch.rng, low, high)
+  @sketch.elements.push(
+    if @sketch.rng.chance(0.5) {
       :pump(upper_rail, node, @sign * amps)
     } else {
-      :resistor(upper_rail, node, rail_volts / amps)
+      :resistor(upper_rail, node, @rail_volts / amps)
     }
   )
 }
@@ -52,41 +47,40 @@ fn Drawing.feed(edit self, node: Int, rail_volts: F64, amps: F64) {
 fn random_amplifier(seed: u64) -> List<Element> {
   var rng = random.new(seed)
   sign = if rng.chance(0.5) { 1.0 } else { -1.0 }
-  var drawing = Drawing { rng, sign }
-  (npn, pnp) = (1.0, -1.0)
-  volts = drawing.between(12.0, 70.0)
-  drawing.elements = [:supply(upper_rail, sign * volts), :supply(lower_rail, -sign * volts)]
+  volts = log_between(edit rng, 12.0, 70.0)
+  var amp = Amplifier { sketch: Sketch { rng, node_count: output + 1 }, sign, rail_volts: volts }
+  amp.sketch.elements = [:supply(upper_rail, sign * volts), :supply(lower_rail, -sign * volts)]
 
   // A differential pair, loaded by a current mirror.
-  drawing.resistor(input, 0, 1e3, 47e3)
-  drawing.feed(tail, volts, drawing.between(0.5e-3, 5e-3))
-  drawing.transistor(pnp, mirror_out, input, tail)
-  drawing.transistor(pnp, mirror_in, feedback, tail)
-  drawing.transistor(npn, mirror_in, mirror_in, lower_rail)
-  drawing.transistor(npn, mirror_out, mirror_in, lower_rail)
+  amp.sketch.resistor(input, 0, 1e3, 47e3)
+  amp.feed(tail, 0.5e-3, 5e-3)
+  amp.transistor(pnp, mirror_out, input, tail)
+  amp.transistor(pnp, mirror_in, feedback, tail)
+  amp.transistor(npn, mirror_in, mirror_in, lower_rail)
+  amp.transistor(npn, mirror_out, mirror_in, lower_rail)
 
   // The gain stage, with a Vbe multiplier to spread the outputs' bases.
-  drawing.transistor(npn, lower_drive, mirror_out, gain_emitter)
-  drawing.resistor(gain_emitter, lower_rail, 1.0, 100.0)
-  drawing.feed(upper_drive, volts, drawing.between(3e-3, 15e-3))
-  drawing.transistor(npn, upper_drive, spreader_base, lower_drive)
-  drawing.resistor(upper_drive, spreader_base, 2e3, 3.6e3)
-  drawing.resistor(spreader_base, lower_drive, 900.0, 1.1e3)
+  amp.transistor(npn, lower_drive, mirror_out, gain_emitter)
+  amp.sketch.resistor(gain_emitter, lower_rail, 1.0, 100.0)
+  amp.feed(upper_drive, 3e-3, 15e-3)
+  amp.transistor(npn, upper_drive, spreader_base, lower_drive)
+  amp.sketch.resistor(upper_drive, spreader_base, 2e3, 3.6e3)
+  amp.sketch.resistor(spreader_base, lower_drive, 900.0, 1.1e3)
 
   // Darlington outputs.
-  drawing.transistor(npn, upper_rail, upper_drive, upper_base)
-  drawing.transistor(pnp, lower_rail, lower_drive, lower_base)
-  drawing.resistor(upper_base, lower_base, 100.0, 1e3)
-  drawing.transistor(npn, upper_rail, upper_base, upper_emitter)
-  drawing.transistor(pnp, lower_rail, lower_base, lower_emitter)
-  drawing.resistor(upper_emitter, output, 0.1, 1.0)
-  drawing.resistor(lower_emitter, output, 0.1, 1.0)
+  amp.transistor(npn, upper_rail, upper_drive, upper_base)
+  amp.transistor(pnp, lower_rail, lower_drive, lower_base)
+  amp.sketch.resistor(upper_base, lower_base, 100.0, 1e3)
+  amp.transistor(npn, upper_rail, upper_base, upper_emitter)
+  amp.transistor(pnp, lower_rail, lower_base, lower_emitter)
+  amp.sketch.resistor(upper_emitter, output, 0.1, 1.0)
+  amp.sketch.resistor(lower_emitter, output, 0.1, 1.0)
 
   // The speaker, and the feedback, whose lower leg is left out if it has a capacitor in series.
-  if drawing.rng.chance(0.8) { drawing.resistor(output, 0, 4.0, 16.0) }
-  drawing.resistor(output, feedback, 5e3, 47e3)
-  if drawing.rng.chance(0.5) { drawing.resistor(feedback, 0, 1e3, 5e3) }
-  drawing.elements
+  if amp.sketch.rng.chance(0.8) { amp.sketch.resistor(output, 0, 4.0, 16.0) }
+  amp.sketch.resistor(output, feedback, 5e3, 47e3)
+  if amp.sketch.rng.chance(0.5) { amp.sketch.resistor(feedback, 0, 1e3, 5e3) }
+  amp.sketch.elements
 }
 
 fn check_amplifier(seed: u64) -> Answer {

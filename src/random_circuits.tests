@@ -4,7 +4,7 @@ import crc
 import random
 import ./sketches
 import ./solver
-import ./textbook { Bipolar, Element }
+import ./textbook { Bipolar, Element, npn, pnp }
 
 fn random_ohms(edit rng: random.Rng) -> F64 { 10.0.pow(1.0 + 5.0 * rng.float()).round() }
 
@@ -18,7 +18,7 @@ fn random_part(edit rng: random.Rng, from: Int, inner: Int, to: Int) -> Element 
       c: from,
       b: inner,
       e: to,
-      sign: if rng.chance(0.5) { 1.0 } else { -1.0 },
+      sign: if rng.chance(0.5) { npn } else { pnp },
       gain: F64(rng.between(20, 500)),
       early: F64(rng.between(20, 200)),
     })

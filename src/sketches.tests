@@ -1,7 +1,27 @@
-// What the generators of random circuits share.
+// What the generators of random circuits share. Some tests use fixed seeds, and would get other
+// circuits if anything were drawn in another way or order.
 
 import random
 import ./textbook { Bipolar, Element }
+
+// Draws on a log scale, so that each decade is as likely as the next. `rng.between` draws evenly.
+pub fn log_between(edit rng: random.Rng, low: F64, high: F64) -> F64 {
+  low * (high / low).pow(rng.float())
+}
+
+// A circuit that's being drawn. The nodes below `node_count` are taken.
+pub data Sketch { rng: random.Rng, node_count: Int, elements: List<Element> = [] }
+
+pub fn Sketch.new_node(edit self) -> Int {
+  @node_count += 1
+  @node_count - 1
+}
+
+// `low` and `high` are in units of `ohms`.
+pub fn Sketch.resistor(edit self, from: Int, to: Int, low: F64, high: F64, ohms: F64 = 1.0) {
+  factor = log_between(edit @rng, low, high)
+  @elements.push(:resistor(from, to, ohms * factor))
+}
 
 // The same circuit with inductors in series with some of its parts, and capacitors between any of
 // its nodes. It has an answer if the original does.

@@ -5,6 +5,7 @@ import random
 import ./netlist
 import ./printed_tables { amount, cell, printed_table }
 import ./report
+import ./sketches { log_between }
 
 // A netlist's line, and the lines to put in its place for the nominal circuit, and for its low and
 // its high if it varies.
@@ -12,8 +13,6 @@ data Line { name: Text, listed: Text, nominal: Text, ends: List<Text> = [] }
 
 // Ratings are drawn from between `watts`.
 type Drawing { rng: random.Rng, lines: List<Line> = [], watts: (F64, F64) = (1e-4, 0.1) }
-
-fn Drawing.between(edit self, low: F64, high: F64) -> F64 { low * (high / low).pow(@rng.float()) }
 
 // Up to five things vary, which keeps a run short.
 fn Drawing.may_vary(edit self) -> Bool {
@@ -26,7 +25,7 @@ fn Drawing.start(edit self, letter: Str, pins: [Int]) -> (Text, Text) {
   (name, "{name} {pins.map(pin => "{pin}").join(" ")}")
 }
 
-fn Drawing.rating(edit self) -> Text { "pmax={@between(@watts.0, @watts.1)}" }
+fn Drawing.rating(edit self) -> Text { "pmax={log_between(edit @rng, @watts.0, @watts.1)}" }
 
 fn Drawing.linear(edit self, letter: Str, pins: [Int], value: F64) {
   (name, start) = @start(letter, pins)
@@ -34,7 +33,7 @@ fn Drawing.linear(edit self, letter: Str, pins: [Int], value: F64) {
   nominal = "{start} {value} {rating}"
   if not @may_vary() { return @lines.push(Line { name, listed: nominal, nominal }) }
 
-  percent = @between(0.5, 90.0)
+  percent = log_between(edit @rng, 0.5, 90.0)
   factors: List<F64> = [1.0 - percent / 100.0, 1.0 + percent / 100.0]
   ends = factors.map(factor => "{start} {value * factor} {rating}")
   @lines.push(Line { name, listed: "{nominal} tol={percent}%", nominal, ends })
@@ -42,7 +41,7 @@ fn Drawing.linear(edit self, letter: Str, pins: [Int], value: F64) {
 
 fn Drawing.diode(edit self, pins: [Int]) {
   (name, start) = @start("D", pins)
-  nominal = "{start} n={@between(1.0, 2.0)} {@rating()}"
+  nominal = "{start} n={log_between(edit @rng, 1.0, 2.0)} {@rating()}"
   @lines.push(Line { name, listed: nominal, nominal })
 }
 
@@ -52,7 +51,7 @@ fn Drawing.transistor(edit self, polarity: Str, pins: [Int]) {
   nominal = "{common} bf=100"
   if not @may_vary() { return @lines.push(Line { name, listed: nominal, nominal }) }
 
-  (low, high) = (@between(10.0, 100.0), @between(100.0, 900.0))
+  (low, high) = (log_between(edit @rng, 10.0, 100.0), log_between(edit @rng, 100.0, 900.0))
   ends: List<Text> = ["{common} bf={low}", "{common} bf={high}"]
   @lines.push(Line { name, listed: "{nominal} bfmin={low} bfmax={high}", nominal, ends })
 }
@@ -62,28 +61,32 @@ fn Drawing.transistor(edit self, polarity: Str, pins: [Int]) {
 fn random_lines(seed: u64) -> List<Line> {
   var drawing = Drawing { rng: random.new(seed) }
   (sign, polarity) = if drawing.rng.chance(0.5) { (1.0, "npn") } else { (-1.0, "pnp") }
-  drawing.linear("V", [1, 0], sign * drawing.between(0.5, 20.0))
+  drawing.linear("V", [1, 0], sign * log_between(edit drawing.rng, 0.5, 20.0))
 
   is_coupled = drawing.rng.chance(0.5)
-  (load, feed) = (drawing.between(500.0, 2e3), drawing.between(50e3, 200e3))
+  (load, feed) =
+    (log_between(edit drawing.rng, 500.0, 2e3), log_between(edit drawing.rng, 50e3, 200e3))
   for (c, b, other) in [(2, 3, 4), (4, 5, 2)] {
     drawing.linear("R", [1, c], load)
     drawing.linear("R", [if is_coupled { other } else { 1 }, b], feed)
     drawing.transistor(polarity, [c, b, 0])
   }
 
-  if drawing.rng.chance(0.3) { drawing.linear("I", [3, 2], drawing.between(1e-6, 1e-4)) }
+  if drawing.rng.chance(0.3) {
+    drawing.linear("I", [3, 2], log_between(edit drawing.rng, 1e-6, 1e-4))
+  }
+
   drawing.linear(
     "V",
     [6, 0],
     if drawing.rng.chance(0.5) {
-      drawing.between(0.5, 1.5)
+      log_between(edit drawing.rng, 0.5, 1.5)
     } else {
-      -drawing.between(700.0, 1100.0)
+      -log_between(edit drawing.rng, 700.0, 1100.0)
     },
   )
   drawing.diode([6, 0])
-  drawing.linear("V", [7, 0], sign * drawing.between(4.0, 5.5))
+  drawing.linear("V", [7, 0], sign * log_between(edit drawing.rng, 4.0, 5.5))
   drawing.transistor(polarity, [0, 0, 7])
 
   (low, middle, high) =
@@ -102,13 +105,14 @@ fn random_lines(seed: u64) -> List<Line> {
 fn random_hot_stage(seed: u64) -> List<Line> {
   var drawing = Drawing { rng: random.new(seed) }
   (sign, polarity) = if drawing.rng.chance(0.5) { (1.0, "npn") } else { (-1.0, "pnp") }
-  (volts, load) = (drawing.between(5.0, 30.0), drawing.between(500.0, 2e3))
+  (volts, load) =
+    (log_between(edit drawing.rng, 5.0, 30.0), log_between(edit drawing.rng, 500.0, 2e3))
   most = volts * volts / (4.0 * load)
   drawing.watts = (0.85 * most, 1.05 * most)
   drawing.transistor(polarity, [2, 3, 0])
   drawing.linear("V", [1, 0], sign * volts)
   drawing.linear("R", [1, 2], load)
-  drawing.linear("R", [1, 3], load * drawing.between(100.0, 600.0))
+  drawing.linear("R", [1, 3], load * log_between(edit drawing.rng, 100.0, 600.0))
   drawing.lines.push(Line {
     name: "temperature",
     listed: ".temp 0 27 70",

@@ -20,7 +20,10 @@ fn Heat.new(celsius: F64) -> Heat {
   Heat { thermal, growth: (t / 300.15).pow(3.0) * ((t / 300.15 - 1.0) * 1.11 / thermal).exp() }
 }
 
-// `sign` is 1 for an NPN, and -1 for a PNP.
+pub const npn = 1.0
+pub const pnp = -1.0
+
+// `sign` is one of those two.
 pub data Bipolar { c: Int, b: Int, e: Int, sign: F64, gain: F64, early: F64 }
 
 pub type Element =
