@@ -1,14 +1,9 @@
-import ./netlist
-import ./report
-import ./solver
-import ./survey
+import ./runs { report_of }
+import ./samples { flip_flop }
 
 // The report's lines of findings.
 fn found_in(text: Str) -> List<Text> {
-  read = netlist.parse(text)
-  solution = solver.solve(read)
-  printed = report.results(read, solution, survey.of(read, solution.point))
-  printed.lines().filter(line => line.starts_with("At ")).map(line => "{line}")
+  report_of(text).lines().filter(line => line.starts_with("At ")).map(line => "{line}")
 }
 
 test "one transistor's regions are in corner order, and the transistors in netlist order" {
@@ -61,19 +56,6 @@ test "an emitter warning is skipped only for a transistor that has one nominally
     "At V1 high, V2 low: a junction of Q1 is reverse-biased by 1.03950 kV",
     "At V1 low, V2 high: the emitter junction of Q2 is reverse-biased by 5.14500 V",
   ]
-}
-
-// The loop's gain is above one where both feedback resistors are below about 100k.
-fn flip_flop(feedback: Str) -> Text {
-  """
-    V1 top 0 5
-    R1 top c1 1k
-    R2 top c2 1k
-    R3 c1 b2 {feedback}
-    R4 c2 b1 {feedback}
-    Q1 c1 b1 0 npn
-    Q2 c2 b2 0 npn
-    """
 }
 
 test "instability comes last, unless the nominal circuit is unstable too" {

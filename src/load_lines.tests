@@ -1,11 +1,10 @@
 import ./netlist
 import ./quantity
+import ./runs { run_of }
 import ./solver
-import ./survey
 
 fn estimates_for(text: Str) -> List<Text> {
-  read = netlist.parse(text)
-  surveyed = survey.of(read, solver.solve(read).point) else panic("nothing varies")
+  surveyed = run_of(text).surveyed else panic("nothing varies")
   surveyed.estimates.map(found => "{found.name} {quantity.format(found.power, :watts)}")
 }
 
@@ -78,9 +77,8 @@ test "a stage that overheats at any gain within its limits never looks safe" (
     power = solver.solve(netlist.parse("{start} bf={actual}")).point.readings[3].power()
 
     // The estimate leaves out the base's 17 uW.
-    read = netlist.parse("{start} bf={nominal} bfmin={low} bfmax={high} pmax={power - 20e-6}")
-    point = solver.solve(read).point
-    surveyed = survey.of(read, point) else panic("the gain varies")
+    run = run_of("{start} bf={nominal} bfmin={low} bfmax={high} pmax={power - 20e-6}")
+    (point, surveyed) = (run.solution.point, run.surveyed else panic("the gain varies"))
     is_overloaded =
       ratings.overloads(point.readings).size > 0 or surveyed.findings.overloads[3] is not none
     expect surveyed.estimates.size == if is_overloaded { 0 } else { 1 }

@@ -4,7 +4,7 @@
 import random
 import ./netlist
 import ./printed_tables { amount, cell, printed_table }
-import ./report
+import ./runs { report_of }
 import ./sketches { log_between }
 
 // A netlist's line, and the lines to put in its place for the nominal circuit, and for its low and
@@ -121,12 +121,6 @@ fn random_hot_stage(seed: u64) -> List<Line> {
   })
 
   drawing.lines
-}
-
-fn report_of(text: Str) -> Text {
-  read = netlist.parse(text)
-  solution = solver.solve(read)
-  report.results(read, solution, of(read, solution.point))
 }
 
 // Each corner's name and netlist, in order.

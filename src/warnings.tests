@@ -1,4 +1,5 @@
 import ./netlist
+import ./samples { flip_flop }
 import ./solver
 
 fn warnings_for(text: Str) -> List<Text> {
@@ -48,19 +49,6 @@ test "emitter warnings come between those of junctions and of instability, and h
     breakdown_of("Q3", "2.00000 kV"),
     "this balance is unstable: positive feedback would tip the circuit into another state",
   ]
-}
-
-// Each collector feeds the other base through `feedback`. The loop's gain is about 100k / feedback.
-fn flip_flop(feedback: Str) -> Text {
-  """
-    V1 top 0 5
-    R1 top c1 1k
-    R2 top c2 1k
-    R3 c1 b2 {feedback}
-    R4 c2 b1 {feedback}
-    Q1 c1 b1 0 npn
-    Q2 c2 b2 0 npn
-    """
 }
 
 test "a flip-flop's midpoint is unstable, unless its loop gain is below one" {
