@@ -1,10 +1,7 @@
 #!/bin/sh
 # Solves active filters with the built program, $PROGRAM. Each takes seconds, even when optimized.
 set -eu
-
-expect_line() {
-  grep -qE -- "$1" out || { echo "no line of the output matches '$1'"; exit 1; }
-}
+. "$(dirname "$0")/helpers.sh"
 
 # Copies an op-amp's parts from standard input. Takes its number, and its +, - and output nodes.
 op_amp() { sed "s/#/_$1/g; s/PLUS/$2/; s/MINUS/$3/; s/OUT/$4/g"; }

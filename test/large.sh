@@ -1,10 +1,7 @@
 #!/bin/sh
 # Solves large circuits whose answers are known, with the built program, $PROGRAM.
 set -eu
-
-expect_line() {
-  grep -qE -- "$1" out || { echo "no line of the output matches '$1'"; exit 1; }
-}
+. "$(dirname "$0")/helpers.sh"
 
 # A chain of 100,000 equal resistors.
 awk 'BEGIN {
