@@ -53,7 +53,7 @@ fn currents_at(readings: [Reading], node: Int) -> List<F64> {
   readings.flat_map(reading => reading.pins).filter(pin => pin.node == node).map(pin => pin.current)
 }
 
-// The tolerance as NOTES.md gives it. Keep this apart from `adds_up`, which it's there to check.
+// The tolerance as README.md gives it. Keep this apart from `adds_up`, which it's there to check.
 spec fn is_balanced(currents: [F64], net: F64) -> Bool {
   all_finite = every current in currents { current.is_finite() }
   is_small = any current in currents { net.abs() <= 1e-15 + 1e-9 * current.abs() }
